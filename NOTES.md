@@ -1,0 +1,31 @@
+# Notes
+
+## Open questions about the spec
+
+The spec is a brief, so these were decided here. Each would change the templates that come out.
+
+- **How many chairs?** One. Patients come on time or not at all, are seen in the order booked, and
+  one visit's length says nothing about another's.
+- **May two slots share a start?** No, so the program never double-books to cover no-shows.
+- **What happens when the morning runs into lunch?** Every morning patient is still seen, the
+  minutes worked in lunch count as overtime, and the afternoon doesn't move unless the morning runs
+  past the end of lunch. If lunch were free to work through, the best template would always do so.
+- **What is idle time?** Minutes with an empty chair from opening until the last slot's start, apart
+  from lunch. Time after the last visit is free. Counting it would make idleness just another name
+  for overtime, since the amount of work in the day is fixed.
+- **What does overtime cost?** The spec has the desk enter only the costs of waiting and idleness.
+  Overtime may be given too, and is otherwise 1.5 times the larger of those two.
+- **What if the starting template isn't valid?** The program says why, leaves it out, and still
+  plans the day. A pin that can't be kept is an error.
+
+## Rules that must always hold
+
+1. The template has exactly as many of each visit type as I asked for.
+2. Every start is on the booking grid, while we're open, and never during lunch.
+3. A slot that I pinned keeps its time and its visit type.
+4. No two patients are booked for the same time.
+5. The result never scores worse than my starting template, if that was valid.
+6. The waits, the cost and the chance of finishing late are what my histograms and no-show rates
+   imply for the template that's printed.
+7. If my visits can be booked at all, I get a template. If they can't, or I mistyped something, I'm
+   told why.
