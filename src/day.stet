@@ -1,0 +1,38 @@
+// What the front desk knows about a day: its hours, its visit types, its costs and its pins.
+
+pub const minutes_per_day = 24 * 60
+
+// A time of day, in minutes since midnight.
+pub type Time = Int where 0 <= it <= minutes_per_day
+
+pub type Minutes = Int where 1 <= it <= minutes_per_day
+pub type Chance = F64 where 0.0 <= it <= 1.0
+
+// Only the ratios between weights matter. The upper bound keeps their sums and products finite.
+pub type Weight = F64 where 0.0 <= it <= 1.0e12
+
+// The times from `from` up to, but not including, `until`.
+pub data Span { from: Time, until: Time } where from < until
+
+// `grid` is the time between possible starts, counted from opening.
+pub data Hours { open: Span, lunch: Span?, grid: Minutes }
+
+// One bar of a histogram: the chance that a patient who turns up takes this long.
+pub data Bar { minutes: Minutes, chance: Chance }
+
+pub data VisitType { name: Text, count: Size, no_show: Chance, lengths: List<Bar> }
+
+// What a minute of each costs.
+pub data Costs { waiting: F64, idle: F64, overtime: F64 }
+
+// `visit` is a position in the day's `visits`. A template is a list of slots, earliest first.
+pub data Slot { start: Time, visit: Size }
+
+pub data Day { hours: Hours, costs: Costs, visits: List<VisitType>, pins: List<Slot> }
+
+pub fn Span.has(self, time: Int) -> Bool { @from <= time < @until }
+
+pub fn clock_text(time: Time) -> Text { "{(time / 60).zero_pad(2)}:{(time % 60).zero_pad(2)}" }
+
+expect clock_text(8 * 60 + 5) == "08:05"
+expect clock_text(minutes_per_day) == "24:00"
