@@ -1,0 +1,189 @@
+// Reads a day file. Each line is a keyword and its value, and README.md lists them.
+import unicode
+import ./day { Bar, Chance, Costs, Day, Hours, Minutes, Slot, Span, Time, VisitType, Weight }
+import ./values
+
+// `line` is none if the mistake isn't on any one line.
+pub data Mistake { line: Int?, message: Text }
+
+// Unless overtime has a cost of its own, it costs this many times the larger of the other two.
+const overtime_premium = 1.5
+
+table Keyword   | word: Str {
+  hours         | "hours"
+  lunch         | "lunch"
+  grid          | "grid"
+  waiting_cost  | "waiting-cost"
+  idle_cost     | "idle-cost"
+  overtime_cost | "overtime-cost"
+  visit         | "visit"
+  count         | "count"
+  no_show       | "no-show"
+  lengths       | "lengths"
+  pin           | "pin"
+}
+
+type VisitDraft {
+  line: Int,
+  name: Text,
+  count: Size? = none,
+  no_show: Chance? = none,
+  weights: Map<Minutes, Weight> = Map(),
+}
+
+// A slot may come before its visit type in the file, so its name is looked up at the end.
+type SlotDraft { line: Int, start: Time, name: Text }
+
+// What the lines have said so far.
+type Draft {
+  open: Span? = none,
+  lunch: Span? = none,
+  grid: Minutes? = none,
+  waiting_cost: Weight? = none,
+  idle_cost: Weight? = none,
+  overtime_cost: Weight? = none,
+  visits: List<VisitDraft> = [],
+  pins: List<SlotDraft> = [],
+}
+
+// A mistake on the line that's being read.
+data BadLine { message: Text }
+
+fn set_once<T: Plain>(edit setting: T?, value: T) {
+  if setting is not none { fail BadLine { message: "this was already given" } }
+  setting = value
+}
+
+// Returns the first word, and the rest of the text.
+fn cut_word(text: Str) -> (Str, Str) {
+  word = text.words().first() else ""
+  (word, text.trim_start().trim_prefix(word).trim())
+}
+
+fn Draft.find_visit(self, name: Str) -> Size? {
+  key = unicode.name_key(name)
+  @visits.find_where(visit => unicode.name_key(visit.name) == key)
+}
+
+fn Draft.add_visit(edit self, line: Int, name: Str) {
+  if name.is_empty() { fail BadLine { message: "expected a name" } }
+  if @find_visit(name) is not none { fail BadLine { message: "\"{name}\" was already described" } }
+  @visits.push(VisitDraft { line, name })
+}
+
+fn Draft.latest_visit(self) -> edit VisitDraft fails BadLine {
+  if @visits.is_empty() {
+    fail BadLine { message: "this has to come after a visit line" }
+  }
+
+  @visits[@visits.size - 1]
+}
+
+fn VisitDraft.add_lengths(edit self, text: Str) {
+  for word in text.words() {
+    (minutes, weight) = values.bar(word)
+    if @weights.has(minutes) {
+      fail BadLine { message: "the length {minutes} was already given" }
+    }
+
+    @weights[minutes] = weight
+  }
+}
+
+fn read_slot(line: Int, text: Str) -> SlotDraft {
+  (time, name) = cut_word(text)
+  start = values.time(time)
+  if name.is_empty() {
+    fail BadLine { message: "expected a visit type after the time" }
+  }
+
+  SlotDraft { line, start, name }
+}
+
+fn Draft.add_line(edit self, line: Int, keyword: Keyword, text: Str) {
+  match keyword {
+    :hours => set_once(edit @open, values.span(text))
+    :lunch => set_once(edit @lunch, values.span(text))
+    :grid => set_once(edit @grid, values.minutes(text))
+    :waiting_cost => set_once(edit @waiting_cost, values.weight(text))
+    :idle_cost => set_once(edit @idle_cost, values.weight(text))
+    :overtime_cost => set_once(edit @overtime_cost, values.weight(text))
+    :visit => @add_visit(line, text)
+    :count => set_once(edit @latest_visit().count, values.count(text))
+    :no_show => set_once(edit @latest_visit().no_show, values.percentage(text))
+    :lengths => @latest_visit().add_lengths(text)
+    :pin => @pins.push(read_slot(line, text))
+  }
+}
+
+fn missing(keyword: Keyword) -> Mistake {
+  Mistake { line: none, message: "there's no {keyword.word} line" }
+}
+
+fn Draft.finish_hours(self) -> Hours {
+  open = @open else fail missing(:hours)
+  if @lunch is some(lunch) and (lunch.from < open.from or lunch.until > open.until) {
+    fail Mistake { line: none, message: "lunch has to be within the day's hours" }
+  }
+
+  Hours { open, lunch: @lunch, grid: @grid else fail missing(:grid) }
+}
+
+fn Draft.finish_costs(self) -> Costs {
+  waiting = @waiting_cost else fail missing(:waiting_cost)
+  idle = @idle_cost else fail missing(:idle_cost)
+  overtime: F64? = @overtime_cost
+  Costs { waiting, idle, overtime: overtime else (overtime_premium * max(waiting, idle)) }
+}
+
+fn VisitDraft.finish(self) -> VisitType {
+  count = @count else fail Mistake { line: @line, message: "\"{@name}\" has no count" }
+  seen = @weights.entry_list().filter(entry => entry.value > 0.0)
+  if seen.is_empty() {
+    fail Mistake { line: @line, message: "\"{@name}\" has no lengths" }
+  }
+
+  var total = 0.0
+  for entry in seen { total += entry.value }
+  lengths = seen.map(entry => Bar { minutes: entry.key, chance: entry.value / total })
+  VisitType { name: @name, count, no_show: @no_show else 0.0, lengths }
+}
+
+fn Draft.finish_slot(self, slot: SlotDraft) -> Slot {
+  visit = @find_visit(slot.name)
+    else fail Mistake { line: slot.line, message: "there's no visit type \"{slot.name}\"" }
+  Slot { start: slot.start, visit }
+}
+
+fn Draft.finish(self) -> Day {
+  hours = @finish_hours()
+  costs = @finish_costs()
+  if @visits.is_empty() { fail missing(:visit) }
+  visits = @visits.map(visit => visit.finish())
+  Day { hours, costs, visits, pins: @pins.map(pin => @finish_slot(pin)) }
+}
+
+pub fn parse(text: Str) -> Day {
+  var draft = Draft {}
+  for index, whole_line in text.trim_prefix("\u{FEFF}").lines() {
+    line = index + 1
+    (word, rest) = cut_word(unicode.trim(whole_line.cut('#').0))
+    if word.is_empty() { continue }
+
+    keyword = Keyword.all.first_where(known => known.word.equals_no_case_ascii(word)) else {
+      words = Keyword.all.map(known => known.word).join(", ")
+      fail Mistake { line, message: "\"{word}\" isn't one of these: {words}" }
+    }
+
+    draft.add_line(line, keyword, rest) catch e {
+      reason = match e {
+        BadLine(bad) => bad.message
+        values.BadValue(bad) => "expected {bad.expected}"
+      }
+
+      fail Mistake { line, message: "{keyword.word}: {reason}" }
+    }
+  }
+
+  draft.finish()
+}

@@ -1,0 +1,80 @@
+import ./samples { filling, short_day, slot_at }
+
+const short_file = """
+  hours 11:00-14:00
+  lunch 12:00-13:00
+  grid 10
+  waiting-cost 1
+  idle-cost 2
+  overtime-cost 4
+  visit checkup
+    count 2
+    lengths 20:7 40:7
+  visit filling
+    count 1
+    no-show 25%
+    lengths 50:0.5 60:0
+    lengths 70:0.5
+  """
+
+test "a whole day is read, and its histograms become chances" {
+  expect parse(short_file) == short_day()
+}
+
+test "comments, blank lines, tabs, capitals and a Windows editor's marks are allowed" {
+  text = short_file.replace("grid 10", "\n# A note\n\tGrid\t10  # minutes").replace("\n", "\r\n")
+  expect parse("\u{FEFF}{text}") == short_day()
+}
+
+test "a pin names its visit type in any case, before or after it's described" {
+  text = "pin 13:00 deep FILLING\n" + short_file.replace("filling", "Deep filling")
+  expect parse(text).pins == [slot_at(13, 0, filling)]
+}
+
+test "lunch and the cost of overtime may be left out" {
+  text = short_file.replace("lunch 12:00-13:00", "").replace("overtime-cost 4", "")
+  expect parse(text).hours.lunch is none
+  expect parse(text).costs.overtime == 3.0
+  expect parse(text.replace("idle-cost 2", "idle-cost 0")).costs.overtime == 1.5
+}
+
+// Returns the mistake that's found after an edit to the short file, with its line or else 0.
+fn mistake_after(before: Str, after: Str) -> (Int, Text) {
+  _ = parse(short_file.replace(before, after)) catch e { return (e.line else 0, e.message) }
+  panic("the file has a mistake")
+}
+
+test "a mistake on a line is reported with that line" {
+  expect mistake_after("grid 10", "grid 0")
+    == (3, "grid: expected a whole number of minutes from 1 to 1440")
+  expect mistake_after("grid 10", "grid 10\ngrid 5") == (4, "grid: this was already given")
+  expect mistake_after("grid 10", "count 1") == (3, "count: this has to come after a visit line")
+  expect mistake_after("grid 10", "gird 10").1.starts_with("\"gird\" isn't one of these: hours, ")
+  expect mistake_after("visit filling", "visit") == (10, "visit: expected a name")
+  expect mistake_after("filling", "Checkup") == (10, "visit: \"Checkup\" was already described")
+  expect mistake_after("visit filling", "") == (11, "count: this was already given")
+  expect mistake_after("70:0.5", "50:1") == (14, "lengths: the length 50 was already given")
+  expect mistake_after("count 2", "") == (7, "\"checkup\" has no count")
+  expect mistake_after("20:7 40:7", each("", "20:0")) == (7, "\"checkup\" has no lengths")
+  expect mistake_after("overtime-cost 4", "pin 11:00")
+    == (6, "pin: expected a visit type after the time")
+  expect mistake_after("overtime-cost 4", "pin 11:00 crown")
+    == (6, "there's no visit type \"crown\"")
+}
+
+test "a setting that's needed can't be left out" {
+  word = each("hours", "grid", "waiting-cost", "idle-cost")
+  expect mistake_after(word, "#") == (0, "there's no {word} line")
+}
+
+test "a day needs a visit type" {
+  expect parse(short_file.cut_text("visit").0) fails Mistake {
+    message: "there's no visit line",
+    ..,
+  }
+}
+
+test "lunch is within the hours" {
+  expect mistake_after("12:00-13:00", each("10:59-12:00", "13:00-14:01"))
+    == (0, "lunch has to be within the day's hours")
+}
