@@ -16,8 +16,8 @@ pub type Cost = F64 where it >= 0.0
 // `from + k * step`, where `from` is the latest slot's start, or else opening time.
 type Chair { from: Time, step: Int, chances: List<F64>, totals: Totals }
 
-// Sums of chances can miss an exact half or nine tenths by this much.
-const rounding_error = 1.0e-12
+// Sums of chances can miss their exact values by this much.
+pub const rounding_error = 1.0e-12
 
 pub fn Totals.cost(self, costs: Costs) -> Cost {
   costs.waiting * @waiting + costs.idle * @idle + costs.overtime * (@in_lunch + @after_close)

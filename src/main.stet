@@ -1,3 +1,58 @@
-// The command. It has nothing to run until a day can be read and planned.
+// spacing FILE
+//
+// Reads a day file, and prints a template for the day with a forecast of how it will run.
+import cli
+import io
+import system
+import ./day_file
+import ./layout
+import ./report
 
-fn main() {}
+// Spaces a day's appointments to cut waiting, idle chair time and overtime.
+data Options {
+  file: cli.FileOrDash,  // the day's hours, costs and visit types, or - for standard input
+}
+
+Options is cli.Cli { file as "FILE" }
+
+// The ways that a run can fail. Each one holds the message for the user.
+type Failure = bad_day(Text) | read_failed(Text) | write_failed(Text)
+
+fn read_text(file: cli.FileOrDash) -> Text {
+  bytes = io.reader_or_stdin(file.path()).read_all() catch e { fail Failure.read_failed("{e}") }
+  bytes.into_text() else fail Failure.bad_day("the file has to be plain text, saved as UTF-8")
+}
+
+fn run(options: Options) {
+  text = read_text(options.file)
+  day = day_file.parse(text) catch e {
+    fail Failure.bad_day(if e.line is some(line) { "line {line}: {e.message}" } else { e.message })
+  }
+
+  if layout.find_obstacle(day) is some(obstacle) {
+    fail Failure.bad_day(report.obstacle_text(day, obstacle))
+  }
+
+  slots = layout.first_template(day, layout.unpinned_visits(day))
+  io.write_stdout(report.template_text(day, slots)) catch e {
+    fail Failure.write_failed("the output is incomplete: {e.text()}")
+  }
+}
+
+// Prints the message on standard error, with any control characters escaped, and returns the code.
+fn report_error(exit_code: u8, message: Str) -> u8 {
+  io.report(exit_code, "spacing: {system.unquoted_line(message)}")
+}
+
+fn main() -> u8 {
+  options = cli.read<Options>("spacing") catch e { return cli.report(e) }
+  run(options) catch failure {
+    return match failure {
+      :bad_day(message) => report_error(1, message)
+      :read_failed(message) => report_error(2, message)
+      :write_failed(message) => report_error(3, message)
+    }
+  }
+
+  0
+}

@@ -1,0 +1,92 @@
+// These tests run the real main on a simulated machine.
+import server/scenarios { CommandResult, run_command }
+
+// Every visit is pinned, so the figures can be worked out by hand.
+const pinned_day = """
+  hours 11:00-14:00
+  lunch 12:00-13:00
+  grid 10
+  waiting-cost 1
+  idle-cost 2
+  overtime-cost 4
+  visit checkup
+    count 2
+    lengths 20:1 40:1
+  visit filling
+    count 1
+    no-show 25%
+    lengths 50:1 70:1
+  pin 13:00 filling
+  pin 11:00 checkup
+  pin 11:30 checkup
+  """
+
+const pinned_report = """
+  Start  Visit             Average wait  Half wait at most  9 in 10 at most
+  11:00  checkup (pinned)           0.0                  0                0
+  11:30  checkup (pinned)           5.0                  0               10
+  12:00  -- lunch --
+  13:00  filling (pinned)           0.0                  0                0
+
+  Chance of finishing after 14:00  37.5%
+  Expected waiting, all patients     5.0
+  Expected idle chair time           7.5
+  Expected overtime in lunch         7.5
+  Expected overtime after 14:00      3.8
+  Expected cost                    65.00
+
+  Waits and other lengths are in minutes.
+
+  """
+
+fn with_tool(scene: fn()) {
+  scenarios.run(main, autostart: false, files: [("day.txt", pinned_day)], scene)
+}
+
+fn refusal(message: Str) -> CommandResult {
+  CommandResult { exit_code: 1, stderr: "spacing: {message}\n" }
+}
+
+fn run_edited(before: Str, after: Str) -> CommandResult {
+  run_command("-", input: pinned_day.replace(before, after))
+}
+
+test "a day is read from a file or from standard input" with scenarios {
+  with_tool(() => {
+    expect run_command("day.txt") == CommandResult { stdout: pinned_report }
+    expect run_command("-", input: pinned_day) == CommandResult { stdout: pinned_report }
+  })
+}
+
+test "a wrong command line or a missing file exits with 2" with scenarios {
+  with_tool(() => {
+    expect run_command("x")
+      == CommandResult { exit_code: 2, stderr: "spacing: \"x\": no such file or folder\n" }
+    expect run_command("").exit_code == 2
+    expect run_command("--help").stdout.contains("usage")
+  })
+}
+
+test "a mistake in the file exits with 1" with scenarios {
+  with_tool(() => {
+    expect run_edited("25%", "0.25")
+      == refusal("line 12: no-show: expected a percentage from 0% to 100%, with its % sign")
+    expect run_command("-", input: "") == refusal("there's no hours line")
+    scenarios.write_file("binary", [u8(0xff), 0xfe])
+    expect run_command("binary") == refusal("the file has to be plain text, saved as UTF-8")
+  })
+}
+
+test "a day that can't be booked exits with 1" with scenarios {
+  with_tool(() => {
+    expect run_edited("11:30", "12:30") == refusal("a pin can't be kept: 12:30 is during lunch")
+    expect run_edited("11:30", "14:00")
+      == refusal("a pin can't be kept: 14:00 is outside the day's hours")
+    expect run_edited("11:30", "11:35")
+      == refusal("a pin can't be kept: 11:35 isn't on the 10-minute grid from 11:00")
+    expect run_edited("11:30", "11:00") == refusal("there are two pins at 11:00")
+    expect run_edited("count 2", "count 1") == refusal("\"checkup\" has 2 pins, but its count is 1")
+    expect run_edited("count 2", "count 12")
+      == refusal("the counts add up to 13, but the grid has room for 12")
+  })
+}

@@ -1,0 +1,91 @@
+// Words the results, and the reasons for refusing a day, for the front desk.
+import unicode
+import ./day { Day, Slot, clock_text }
+import ./forecast { Forecast, Wait }
+import ./layout { Obstacle }
+import ./rules { Breach }
+
+pub fn breach_text(day: Day, breach: Breach) -> Text {
+  match breach {
+    :closed(time) => "{clock_text(time)} is outside the day's hours"
+    :during_lunch(time) => "{clock_text(time)} is during lunch"
+    :off_grid(time) => {
+      opening = clock_text(day.hours.open.from)
+      "{clock_text(time)} isn't on the {day.hours.grid}-minute grid from {opening}"
+    }
+    :not_after_previous(time) => "{clock_text(time)} isn't later than the slot before it"
+    :unknown_visit(time) => "the slot at {clock_text(time)} has no visit type"
+    :wrong_count(visit, found) => {
+      "it has {found} of \"{day.visits[visit].name}\", whose count is {day.visits[visit].count}"
+    }
+    :missing_pin(time) => "it doesn't keep the pin at {clock_text(time)}"
+  }
+}
+
+pub fn obstacle_text(day: Day, obstacle: Obstacle) -> Text {
+  match obstacle {
+    :unbookable_pin(breach) => "a pin can't be kept: {breach_text(day, breach)}"
+    :pins_collide(time) => "there are two pins at {clock_text(time)}"
+    :too_many_pins(visit, pinned) => {
+      visit_type = day.visits[visit]
+      pins = pinned.with_noun("pin", "pins")
+      "\"{visit_type.name}\" has {pins}, but its count is {visit_type.count}"
+    }
+    :too_many_visits(requested, room) => {
+      "the counts add up to {requested}, but the grid has room for {room}"
+    }
+  }
+}
+
+// A chance is only printed as 0% or 100% if it's that to within rounding error.
+fn percent_text(chance: F64) -> Text {
+  if 0.0 < chance < 0.001 { return "<0.1%" }
+  if 0.999 < chance < 1.0 - forecast.rounding_error { return ">99.9%" }
+  "{(100.0 * chance).to_fixed(1)}%"
+}
+
+fn slot_row(day: Day, slot: Slot, wait: Wait) -> List<Text> {
+  name = day.visits[slot.visit].name
+  [
+    clock_text(slot.start),
+    if day.pins.has(slot) { "{name} (pinned)" } else { name },
+    wait.average.to_fixed(1),
+    "{wait.median}",
+    "{wait.nine_in_ten}",
+  ]
+}
+
+fn template_table(day: Day, slots: [Slot], waits: [Wait]) -> Text {
+  var rows = List.filled_by(slots.size, at => slot_row(day, slots[at], waits[at]))
+  if day.hours.lunch is some(lunch) {
+    morning_count = slots.count(slot => slot.start < lunch.from)
+    rows.insert(morning_count, [clock_text(lunch.from), "-- lunch --"])
+  }
+
+  rows.insert(0, ["Start", "Visit", "Average wait", "Half wait at most", "9 in 10 at most"])
+  unicode.format_table(rows, [:left, :left, :right, :right, :right])
+}
+
+fn summary_rows(day: Day, outlook: Forecast) -> List<List<Text>> {
+  totals = outlook.totals
+  closing = clock_text(day.hours.open.until)
+  [
+    ["Chance of finishing after {closing}", percent_text(outlook.late_chance)],
+    ["Expected waiting, all patients", totals.waiting.to_fixed(1)],
+    ["Expected idle chair time", totals.idle.to_fixed(1)],
+    ["Expected overtime in lunch", totals.in_lunch.to_fixed(1)],
+    ["Expected overtime after {closing}", totals.after_close.to_fixed(1)],
+    ["Expected cost", totals.cost(day.costs).to_fixed(2)],
+  ]
+}
+
+pub fn template_text(day: Day, slots: [Slot]) -> Text {
+  proved require rules.is_valid(day, slots)
+
+  outlook = forecast.forecast(day, slots)
+  summary = unicode.format_table(summary_rows(day, outlook), [:left, :right])
+  "{template_table(day, slots, outlook.waits)}\n{summary}\nWaits and other lengths are in minutes.\n"
+}
+
+expect [0.0, 0.0002, 0.375, 0.9998, 1.0].map(chance => percent_text(chance))
+  == ["0.0%", "<0.1%", "37.5%", ">99.9%", "100.0%"]
