@@ -88,6 +88,11 @@ pub fn to_slots(day: Day, times: [Time], placements: [Placement]) -> List<Slot> 
   slots
 }
 
+// Returns the unpinned slots of a valid template.
+pub fn to_placements(times: [Time], slots: [Slot]) -> List<Placement> {
+  slots.filter_map(slot => Placement { position: try times.find(slot.start), visit: slot.visit })
+}
+
 // Returns a template with the unpinned visits in this order. The day has to have no obstacle.
 pub fn first_template(day: Day, order: [Size]) -> List<Slot> {
   claim rules.is_valid(day, result)

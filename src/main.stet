@@ -7,6 +7,7 @@ import system
 import ./day_file
 import ./layout
 import ./report
+import ./search
 
 // Spaces a day's appointments to cut waiting, idle chair time and overtime.
 data Options {
@@ -33,7 +34,7 @@ fn run(options: Options) {
     fail Failure.bad_day(report.obstacle_text(day, obstacle))
   }
 
-  slots = layout.first_template(day, layout.unpinned_visits(day))
+  slots = search.plan(day)
   io.write_stdout(report.template_text(day, slots)) catch e {
     fail Failure.write_failed("the output is incomplete: {e.text()}")
   }

@@ -1,0 +1,66 @@
+// Looks for a cheap template, by making one move after another while the expected cost falls.
+import ./day { Day, Slot, Time }
+import ./forecast { Cost, expected_cost }
+import ./layout { Placement }
+import ./moves { Move }
+import ./rules { is_valid }
+
+// A smaller share of the cost than this is rounding error, and no reason to move anybody.
+const least_gain = 1.0e-9
+
+fn is_gain(before: Cost, after: Cost) -> Bool {
+  claim if result { after < before }
+
+  after < before and before - after > least_gain * before
+}
+
+// The best template so far. `placements` are its unpinned slots.
+type Best { slots: List<Slot>, placements: List<Placement>, cost: Cost }
+
+spec fn Best.is_sound(self, day: Day) -> Bool {
+  is_valid(day, @slots) and @cost == expected_cost(day, @slots)
+}
+
+// Makes the move if it leads to a valid template that's cheaper, and returns whether it did.
+fn Best.try_move(edit self, day: Day, times: [Time], move: Move) -> Bool {
+  proved require @is_sound(day)
+  claim @is_sound(day) and @cost <= old @cost
+
+  placements = move.applied_to(@placements, times.size) else return false
+  slots = layout.to_slots(day, times, placements)
+  cost = expected_cost(day, slots)
+  if not is_gain(@cost, cost) or rules.find_breach(day, slots) is not none { return false }
+  self = Best { slots, placements, cost }
+  true
+}
+
+// Returns a template that no single move improves.
+pub fn improve(day: Day, start: [Slot]) -> List<Slot> {
+  proved require is_valid(day, start)
+  claim is_valid(day, result)
+  claim expected_cost(day, result) <= expected_cost(day, start)
+
+  times = layout.free_times(day)
+  var best = Best {
+    slots: start,
+    placements: layout.to_placements(times, start),
+    cost: expected_cost(day, start),
+  }
+
+  all_moves = moves.shifts(best.placements.size)
+  loop {
+    before = best.cost
+    for move in all_moves {
+      while best.try_move(day, times, move) {}
+    }
+
+    if best.cost == before { return best.slots }
+  }
+}
+
+// The day has to have no obstacle.
+pub fn plan(day: Day) -> List<Slot> {
+  claim is_valid(day, result)
+
+  improve(day, layout.first_template(day, layout.unpinned_visits(day)))
+}

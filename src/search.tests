@@ -1,0 +1,45 @@
+import ./day { Bar, Costs }
+import ./samples { Sketch, checkup, filling, short_day, slot_at }
+
+// Two checkups of 20 or 40 minutes, and nothing else.
+fn two_checkups(waiting: F64, idle: F64) -> Day {
+  var day = Day { ..short_day(), costs: Costs { waiting, idle, overtime: 0.0 } }
+  day.visits[filling].count = 0
+  day
+}
+
+test "costly waiting spreads slots out, and costly idleness packs them" {
+  expect plan(two_checkups(waiting: 3.0, idle: 1.0))
+    == [slot_at(11, 0, checkup), slot_at(11, 40, checkup)]
+  expect plan(two_checkups(waiting: 1.0, idle: 3.0))
+    == [slot_at(11, 0, checkup), slot_at(11, 20, checkup)]
+}
+
+test "when nothing costs anything, nothing moves" {
+  start = [slot_at(11, 10, checkup), slot_at(13, 50, checkup)]
+  expect improve(two_checkups(waiting: 0.0, idle: 0.0), start) == start
+}
+
+test "an improved template is valid, and no worse" (sketch: Sketch) {
+  (day, start) = sketch.day_and_template()
+  slots = improve(day, start)
+  expect rules.find_breach(day, slots) is none
+  expect expected_cost(day, slots) <= expected_cost(day, start)
+}
+
+fn is_no_better(day: Day, other: [Slot], slots: [Slot]) -> Bool {
+  rules.find_breach(day, other) is not none
+    or expected_cost(day, other) >= expected_cost(day, slots) - 1.0e-5
+}
+
+test "moving one slot by a grid step doesn't help" (sketch: Sketch) {
+  (day, start) = sketch.day_and_template()
+  slots = improve(day, start)
+  for at in 0..slots.size {
+    for steps in [-1, 1] {
+      var other = copy slots
+      other[at].start += steps * day.hours.grid
+      expect is_no_better(day, other, slots)
+    }
+  }
+}
