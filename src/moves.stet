@@ -3,6 +3,10 @@ import ./layout { Placement }
 
 pub type Move =
   | shift(first: Size, last: Size, steps: Int)  // moves a run of slots earlier or later
+  | swap(first: Size, last: Size)               // exchanges two visits, and keeps every start
+  | swap_with_gaps(first: Size, last: Size)     // each visit brings the gap that follows it
+  | reorder(from: Size, to: Size)               // a visit and its gap move elsewhere in the order
+  | jump(at: Size, position: Size)              // one slot goes to another free time
 
 // Slots that are packed tightly can only gain by moving together, so every run is tried.
 pub fn shifts(slot_count: Size) -> List<Move> {
@@ -15,6 +19,45 @@ pub fn shifts(slot_count: Size) -> List<Move> {
   }
 
   all
+}
+
+pub fn rearrangements(slot_count: Size, room: Size) -> List<Move> {
+  var all = List<Move>()
+  for first in 0..slot_count {
+    for last in first + 1..slot_count {
+      all.extend([:swap(first, last), :swap_with_gaps(first, last)])
+      if last > first + 1 { all.extend([:reorder(first, last), :reorder(last, first)]) }
+    }
+
+    for position in 0..room { all.push(:jump(first, position)) }
+  }
+
+  all
+}
+
+// A visit, and the number of positions from its start to the next one's.
+data Block { visit: Size, gap: Int }
+
+// Lets `change` reorder the visits, each with its gap. The last one's gap is the same as its
+// neighbor's, since nothing follows it.
+fn change_order(edit placements: [Placement], change: fn(edit List<Block>)) {
+  require placements.size >= 2
+
+  var blocks = List.filled_by(placements.size, at => {
+    next = min(at + 1, placements.size - 1)
+    Block {
+      visit: placements[at].visit,
+      gap: placements[next].position - placements[next - 1].position,
+    }
+  })
+
+  change(edit blocks)
+
+  var position = placements[0].position
+  for at, block in blocks {
+    placements[at] = Placement { position, visit: block.visit }
+    position += block.gap
+  }
 }
 
 fn shift(edit run: [Placement], steps: Int) {
@@ -31,6 +74,19 @@ pub fn Move.applied_to(self, placements: [Placement], room: Size) -> List<Placem
   var moved = copy placements
   match self {
     :shift(first, last, steps) => shift(edit moved[first..=last], steps)
+    :swap(first, last) => {
+      moved[first].visit = placements[last].visit
+      moved[last].visit = placements[first].visit
+    }
+    :swap_with_gaps(first, last) => change_order(edit moved, blocks => blocks.swap(first, last))
+    :reorder(from, to) => change_order(edit moved, blocks => {
+      block = blocks.remove(from)
+      blocks.insert(to, block)
+    })
+    :jump(at, position) => {
+      moved[at].position = position
+      moved.sort_by(placed => placed.position)
+    }
   }
 
   if fits(moved, room) { moved } else { none }

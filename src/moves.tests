@@ -17,3 +17,18 @@ test "a shift moves a run, unless something is in the way" {
   expect after(:shift(0, 2, -1)) is none
   expect after(:shift(2, 2, 3)) is none
 }
+
+test "a swap keeps the starts, unless the visits bring their gaps" {
+  expect after(:swap(0, 2)) == [(0, 2), (1, 1), (5, 0)]
+  expect after(:swap_with_gaps(0, 1)) == [(0, 1), (4, 0), (5, 2)]
+  expect after(:swap_with_gaps(0, 2)) is none  // The last visit would start at 8.
+}
+
+test "a visit moves elsewhere in the order" {
+  expect after(:reorder(2, 0)) == [(0, 2), (4, 0), (5, 1)]
+}
+
+test "a slot jumps over others to a free time" {
+  expect after(:jump(0, 7)) == [(1, 1), (5, 2), (7, 0)]
+  expect after(:jump(0, 5)) is none
+}

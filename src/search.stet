@@ -47,7 +47,8 @@ pub fn improve(day: Day, start: [Slot]) -> List<Slot> {
     cost: expected_cost(day, start),
   }
 
-  all_moves = moves.shifts(best.placements.size)
+  all_moves =
+    moves.shifts(best.placements.size) + moves.rearrangements(best.placements.size, times.size)
   loop {
     before = best.cost
     for move in all_moves {

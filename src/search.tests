@@ -1,4 +1,4 @@
-import ./day { Bar, Costs }
+import ./day { Bar, Costs, VisitType }
 import ./samples { Sketch, checkup, filling, short_day, slot_at }
 
 // Two checkups of 20 or 40 minutes, and nothing else.
@@ -42,4 +42,37 @@ test "moving one slot by a grid step doesn't help" (sketch: Sketch) {
       expect is_no_better(day, other, slots)
     }
   }
+}
+
+test "swapping two visits, or moving one to any other time, doesn't help" (sketch: Sketch) {
+  (day, start) = sketch.day_and_template()
+  slots = improve(day, start)
+  for at, slot in slots {
+    for with_at in 0..at {
+      var other = copy slots
+      other[at].visit = slots[with_at].visit
+      other[with_at].visit = slot.visit
+      expect is_no_better(day, other, slots)
+    }
+
+    for time in day.hours.open.from..day.hours.open.until {
+      var other = copy slots
+      other[at].start = time
+      expect is_no_better(day, other.sorted_by(moved => moved.start), slots)
+    }
+  }
+}
+
+test "the visit whose length is certain goes first" {
+  var day = two_checkups(waiting: 1.0, idle: 1.0)
+  day.visits[checkup].count = 1
+  day.visits[filling] = VisitType {
+    name: "filling",
+    count: 1,
+    no_show: 0.0,
+    lengths: [Bar { minutes: 30, chance: 1.0 }],
+  }
+
+  expect improve(day, [slot_at(11, 0, checkup), slot_at(11, 30, filling)])
+    == [slot_at(11, 0, filling), slot_at(11, 30, checkup)]
 }
