@@ -3,6 +3,9 @@ import unicode
 import ./day { Bar, Chance, Costs, Day, Hours, Minutes, Slot, Span, Time, VisitType, Weight }
 import ./values
 
+// `starting` is the starting template, earliest first and with the pins in it. It may be invalid.
+pub data DayFile { day: Day, starting: List<Slot>? }
+
 // `line` is none if the mistake isn't on any one line.
 pub data Mistake { line: Int?, message: Text }
 
@@ -21,6 +24,7 @@ table Keyword   | word: Str {
   no_show       | "no-show"
   lengths       | "lengths"
   pin           | "pin"
+  slot          | "slot"
 }
 
 type VisitDraft {
@@ -44,6 +48,7 @@ type Draft {
   overtime_cost: Weight? = none,
   visits: List<VisitDraft> = [],
   pins: List<SlotDraft> = [],
+  slots: List<SlotDraft> = [],
 }
 
 // A mistake on the line that's being read.
@@ -113,6 +118,7 @@ fn Draft.add_line(edit self, line: Int, keyword: Keyword, text: Str) {
     :no_show => set_once(edit @latest_visit().no_show, values.percentage(text))
     :lengths => @latest_visit().add_lengths(text)
     :pin => @pins.push(read_slot(line, text))
+    :slot => @slots.push(read_slot(line, text))
   }
 }
 
@@ -155,15 +161,24 @@ fn Draft.finish_slot(self, slot: SlotDraft) -> Slot {
   Slot { start: slot.start, visit }
 }
 
-fn Draft.finish(self) -> Day {
+// A pin belongs to the starting template, whether or not a slot line repeats it.
+fn Draft.finish_starting(self, pins: [Slot]) -> List<Slot>? {
+  if @slots.is_empty() { return none }
+  var slots = @slots.map(slot => @finish_slot(slot))
+  for pin in pins { slots.push_unique(pin) }
+  slots.sorted_by(slot => slot.start)
+}
+
+fn Draft.finish(self) -> DayFile {
   hours = @finish_hours()
   costs = @finish_costs()
   if @visits.is_empty() { fail missing(:visit) }
   visits = @visits.map(visit => visit.finish())
-  Day { hours, costs, visits, pins: @pins.map(pin => @finish_slot(pin)) }
+  pins = @pins.map(pin => @finish_slot(pin))
+  DayFile { day: Day { hours, costs, visits, pins }, starting: @finish_starting(pins) }
 }
 
-pub fn parse(text: Str) -> Day {
+pub fn parse(text: Str) -> DayFile {
   var draft = Draft {}
   for index, whole_line in text.trim_prefix("\u{FEFF}").lines() {
     line = index + 1

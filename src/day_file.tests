@@ -1,4 +1,4 @@
-import ./samples { filling, short_day, slot_at }
+import ./samples { checkup, filling, short_day, slot_at }
 
 const short_file = """
   hours 11:00-14:00
@@ -18,24 +18,31 @@ const short_file = """
   """
 
 test "a whole day is read, and its histograms become chances" {
-  expect parse(short_file) == short_day()
+  expect parse(short_file) == DayFile { day: short_day(), starting: none }
 }
 
 test "comments, blank lines, tabs, capitals and a Windows editor's marks are allowed" {
   text = short_file.replace("grid 10", "\n# A note\n\tGrid\t10  # minutes").replace("\n", "\r\n")
-  expect parse("\u{FEFF}{text}") == short_day()
+  expect parse("\u{FEFF}{text}").day == short_day()
 }
 
 test "a pin names its visit type in any case, before or after it's described" {
   text = "pin 13:00 deep FILLING\n" + short_file.replace("filling", "Deep filling")
-  expect parse(text).pins == [slot_at(13, 0, filling)]
+  expect parse(text).day.pins == [slot_at(13, 0, filling)]
+}
+
+test "the starting template is sorted, and has each pin once" {
+  repeated = each("", "slot 11:30 checkup")
+  text = "{short_file}\nslot 13:00 filling\npin 11:30 checkup\nslot 11:00 checkup\n{repeated}"
+  expect parse(text).starting
+    == [slot_at(11, 0, checkup), slot_at(11, 30, checkup), slot_at(13, 0, filling)]
 }
 
 test "lunch and the cost of overtime may be left out" {
   text = short_file.replace("lunch 12:00-13:00", "").replace("overtime-cost 4", "")
-  expect parse(text).hours.lunch is none
-  expect parse(text).costs.overtime == 3.0
-  expect parse(text.replace("idle-cost 2", "idle-cost 0")).costs.overtime == 1.5
+  expect parse(text).day.hours.lunch is none
+  expect parse(text).day.costs.overtime == 3.0
+  expect parse(text.replace("idle-cost 2", "idle-cost 0")).day.costs.overtime == 1.5
 }
 
 // Returns the mistake that's found after an edit to the short file, with its line or else 0.
@@ -58,7 +65,7 @@ test "a mistake on a line is reported with that line" {
   expect mistake_after("20:7 40:7", each("", "20:0")) == (7, "\"checkup\" has no lengths")
   expect mistake_after("overtime-cost 4", "pin 11:00")
     == (6, "pin: expected a visit type after the time")
-  expect mistake_after("overtime-cost 4", "pin 11:00 crown")
+  expect mistake_after("overtime-cost 4", each("pin 11:00 crown", "slot 11:00 crown"))
     == (6, "there's no visit type \"crown\"")
 }
 

@@ -7,6 +7,7 @@ import system
 import ./day_file
 import ./layout
 import ./report
+import ./rules
 import ./search
 
 // Spaces a day's appointments to cut waiting, idle chair time and overtime.
@@ -26,7 +27,7 @@ fn read_text(file: cli.FileOrDash) -> Text {
 
 fn run(options: Options) {
   text = read_text(options.file)
-  day = day_file.parse(text) catch e {
+  day_file.DayFile { day, starting } = day_file.parse(text) catch e {
     fail Failure.bad_day(if e.line is some(line) { "line {line}: {e.message}" } else { e.message })
   }
 
@@ -34,8 +35,13 @@ fn run(options: Options) {
     fail Failure.bad_day(report.obstacle_text(day, obstacle))
   }
 
-  slots = search.plan(day)
-  io.write_stdout(report.template_text(day, slots)) catch e {
+  if starting is some(given) and rules.find_breach(day, given) is some(breach) {
+    reason = system.unquoted_line(report.breach_text(day, breach))
+    Log.line("spacing: the starting template was left out: {reason}")
+  }
+
+  slots = search.plan(day, starting)
+  io.write_stdout(report.template_text(day, slots, starting)) catch e {
     fail Failure.write_failed("the output is incomplete: {e.text()}")
   }
 }

@@ -90,3 +90,51 @@ test "a day that can't be booked exits with 1" with scenarios {
       == refusal("the counts add up to 13, but the grid has room for 12")
   })
 }
+
+fn run_with_starting(slots: Str) -> CommandResult {
+  run_edited("pin 11:00 checkup\npin 11:30 checkup", slots)
+}
+
+// With the checkups 20 minutes apart, the second ends at 11:40, 12:00, 12:00 or 12:20.
+const compared_report = """
+  Start  Visit             Average wait  Half wait at most  9 in 10 at most
+  11:00  checkup                    0.0                  0                0
+  11:20  checkup                   10.0                  0               20
+  12:00  -- lunch --
+  13:00  filling (pinned)           0.0                  0                0
+
+                                   This template  Starting template
+  Chance of finishing after 14:00          37.5%              37.5%
+  Expected waiting, all patients            10.0                5.0
+  Expected idle chair time                   5.0                7.5
+  Expected overtime in lunch                 5.0                7.5
+  Expected overtime after 14:00              3.8                3.8
+  Expected cost                            55.00              65.00
+
+  Waits and other lengths are in minutes.
+
+  """
+
+test "a valid starting template is improved, and shown for comparison" with scenarios {
+  with_tool(() => {
+    expect run_with_starting("slot 11:30 checkup\nslot 11:00 checkup")
+      == CommandResult { stdout: compared_report }
+  })
+}
+
+test "an invalid starting template is left out with a warning" with scenarios {
+  (slots, reason) = each(
+    ("slot 11:00 checkup", "counting pins, it has 1 of \"checkup\", whose count is 2"),
+    ("slot 11:00 checkup\nslot 12:50 checkup", "12:50 is during lunch"),
+    (
+      "slot 11:00 checkup\nslot 13:00 checkup",
+      "the slot at 13:00 isn't later than the one before it",
+    ),
+  )
+  with_tool(() => {
+    expect run_with_starting(slots) == CommandResult {
+      stdout: run_with_starting("").stdout,
+      stderr: "spacing: the starting template was left out: {reason}\n",
+    }
+  })
+}

@@ -13,10 +13,11 @@ pub fn breach_text(day: Day, breach: Breach) -> Text {
       opening = clock_text(day.hours.open.from)
       "{clock_text(time)} isn't on the {day.hours.grid}-minute grid from {opening}"
     }
-    :not_after_previous(time) => "{clock_text(time)} isn't later than the slot before it"
+    :not_after_previous(time) => "the slot at {clock_text(time)} isn't later than the one before it"
     :unknown_visit(time) => "the slot at {clock_text(time)} has no visit type"
     :wrong_count(visit, found) => {
-      "it has {found} of \"{day.visits[visit].name}\", whose count is {day.visits[visit].count}"
+      visit_type = day.visits[visit]
+      "counting pins, it has {found} of \"{visit_type.name}\", whose count is {visit_type.count}"
     }
     :missing_pin(time) => "it doesn't keep the pin at {clock_text(time)}"
   }
@@ -66,25 +67,45 @@ fn template_table(day: Day, slots: [Slot], waits: [Wait]) -> Text {
   unicode.format_table(rows, [:left, :left, :right, :right, :right])
 }
 
-fn summary_rows(day: Day, outlook: Forecast) -> List<List<Text>> {
+// The day's figures, each with its label.
+fn summary(day: Day, outlook: Forecast) -> List<(Text, Text)> {
   totals = outlook.totals
   closing = clock_text(day.hours.open.until)
   [
-    ["Chance of finishing after {closing}", percent_text(outlook.late_chance)],
-    ["Expected waiting, all patients", totals.waiting.to_fixed(1)],
-    ["Expected idle chair time", totals.idle.to_fixed(1)],
-    ["Expected overtime in lunch", totals.in_lunch.to_fixed(1)],
-    ["Expected overtime after {closing}", totals.after_close.to_fixed(1)],
-    ["Expected cost", totals.cost(day.costs).to_fixed(2)],
+    ("Chance of finishing after {closing}", percent_text(outlook.late_chance)),
+    ("Expected waiting, all patients", totals.waiting.to_fixed(1)),
+    ("Expected idle chair time", totals.idle.to_fixed(1)),
+    ("Expected overtime in lunch", totals.in_lunch.to_fixed(1)),
+    ("Expected overtime after {closing}", totals.after_close.to_fixed(1)),
+    ("Expected cost", totals.cost(day.costs).to_fixed(2)),
   ]
 }
 
-pub fn template_text(day: Day, slots: [Slot]) -> Text {
+// A valid starting template gets a column of its own.
+fn summary_table(day: Day, outlook: Forecast, starting: List<Slot>?) -> Text {
+  var rows: List<List<Text>> = summary(day, outlook).map(((label, figure)) => [label, figure])
+  if starting is some(given) and rules.find_breach(day, given) is none {
+    for at, (_, figure) in summary(day, forecast.forecast(day, given)) { rows[at].push(figure) }
+    rows.insert(0, ["", "This template", "Starting template"])
+  }
+
+  unicode.format_table(rows, [:left, :right, :right])
+}
+
+pub fn template_text(day: Day, slots: [Slot], starting: List<Slot>?) -> Text {
+  // Whatever finds the template, one that breaks a rule is never printed.
   proved require rules.is_valid(day, slots)
+  proved require if starting is some(given) and rules.is_valid(day, given) {
+    forecast.expected_cost(day, slots) <= forecast.expected_cost(day, given)
+  }
 
   outlook = forecast.forecast(day, slots)
-  summary = unicode.format_table(summary_rows(day, outlook), [:left, :right])
-  "{template_table(day, slots, outlook.waits)}\n{summary}\nWaits and other lengths are in minutes.\n"
+  sections: List<Text> = [
+    template_table(day, slots, outlook.waits),
+    summary_table(day, outlook, starting),
+    "Waits and other lengths are in minutes.\n",
+  ]
+  sections.join("\n")
 }
 
 expect [0.0, 0.0002, 0.375, 0.9998, 1.0].map(chance => percent_text(chance))

@@ -59,9 +59,19 @@ pub fn improve(day: Day, start: [Slot]) -> List<Slot> {
   }
 }
 
-// The day has to have no obstacle.
-pub fn plan(day: Day) -> List<Slot> {
+// Returns the cheapest template found. The day has to have no obstacle. An invalid starting
+// template is left out, and a valid one is only given up for a real gain.
+pub fn plan(day: Day, starting: List<Slot>?) -> List<Slot> {
   claim is_valid(day, result)
+  claim if starting is some(given) and is_valid(day, given) {
+    expected_cost(day, result) <= expected_cost(day, given)
+  }
 
-  improve(day, layout.first_template(day, layout.unpinned_visits(day)))
+  fresh = improve(day, layout.first_template(day, layout.unpinned_visits(day)))
+  if starting is some(given) and rules.find_breach(day, given) is none {
+    improved = improve(day, given)
+    if not is_gain(expected_cost(day, improved), expected_cost(day, fresh)) { return improved }
+  }
+
+  fresh
 }

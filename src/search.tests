@@ -9,20 +9,24 @@ fn two_checkups(waiting: F64, idle: F64) -> Day {
 }
 
 test "costly waiting spreads slots out, and costly idleness packs them" {
-  expect plan(two_checkups(waiting: 3.0, idle: 1.0))
+  expect plan(two_checkups(waiting: 3.0, idle: 1.0), none)
     == [slot_at(11, 0, checkup), slot_at(11, 40, checkup)]
-  expect plan(two_checkups(waiting: 1.0, idle: 3.0))
+  expect plan(two_checkups(waiting: 1.0, idle: 3.0), none)
     == [slot_at(11, 0, checkup), slot_at(11, 20, checkup)]
 }
 
 test "when nothing costs anything, nothing moves" {
   start = [slot_at(11, 10, checkup), slot_at(13, 50, checkup)]
-  expect improve(two_checkups(waiting: 0.0, idle: 0.0), start) == start
+  expect plan(two_checkups(waiting: 0.0, idle: 0.0), start) == start
 }
 
-test "an improved template is valid, and no worse" (sketch: Sketch) {
+test "an invalid starting template is left out, however cheap it is" {
+  expect plan(short_day(), [slot_at(11, 0, checkup)]) == plan(short_day(), none)
+}
+
+test "a plan is valid, and no worse than the starting template" (sketch: Sketch) {
   (day, start) = sketch.day_and_template()
-  slots = improve(day, start)
+  slots = plan(day, start)
   expect rules.find_breach(day, slots) is none
   expect expected_cost(day, slots) <= expected_cost(day, start)
 }
