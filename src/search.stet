@@ -1,4 +1,6 @@
 // Looks for a cheap template, by making one move after another while the expected cost falls.
+import parallel
+import random
 import ./day { Day, Slot, Time }
 import ./forecast { Cost, expected_cost }
 import ./layout { Placement }
@@ -59,6 +61,32 @@ pub fn improve(day: Day, start: [Slot]) -> List<Slot> {
   }
 }
 
+// A search can get stuck where no single move helps, so it's run from several orders of the visits.
+// One run's work grows with about the fourth power of the slots, so a crowded day gets fewer.
+table attempt_count(slot_count: Int) -> Int {
+  0..=24  => 64
+  25..=32 => 32
+  33..=48 => 8
+  else    => 4
+}
+
+// The seed is the attempt's number, so the same day always gets the same template.
+fn attempt(day: Day, number: Int) -> List<Slot> {
+  claim is_valid(day, result)
+
+  var order = layout.unpinned_visits(day), rng = random.new(u64(number))
+  rng.shuffle(edit order)
+  improve(day, layout.first_template(day, order))
+}
+
+fn best_attempt(day: Day) -> List<Slot> {
+  claim is_valid(day, result)
+
+  count = attempt_count(layout.unpinned_visits(day).size)
+  found = parallel.filled_by(count, number => attempt(day, number))
+  found.min_by(slots => expected_cost(day, slots)) else panic("there's at least one attempt")
+}
+
 // Returns the cheapest template found. The day has to have no obstacle. An invalid starting
 // template is left out, and a valid one is only given up for a real gain.
 pub fn plan(day: Day, starting: List<Slot>?) -> List<Slot> {
@@ -67,7 +95,7 @@ pub fn plan(day: Day, starting: List<Slot>?) -> List<Slot> {
     expected_cost(day, result) <= expected_cost(day, given)
   }
 
-  fresh = improve(day, layout.first_template(day, layout.unpinned_visits(day)))
+  fresh = best_attempt(day)
   if starting is some(given) and rules.find_breach(day, given) is none {
     improved = improve(day, given)
     if not is_gain(expected_cost(day, improved), expected_cost(day, fresh)) { return improved }

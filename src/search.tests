@@ -80,3 +80,42 @@ test "the visit whose length is certain goes first" {
   expect improve(day, [slot_at(11, 0, checkup), slot_at(11, 30, filling)])
     == [slot_at(11, 0, filling), slot_at(11, 30, checkup)]
 }
+
+// Tries every way to book the remaining visits at `from` or later, and returns the lowest cost.
+fn lowest_cost(day: Day, edit slots: List<Slot>, from: Int, remaining: Int) -> F64 {
+  if remaining == 0 {
+    return if rules.find_breach(day, slots) is none {
+      expected_cost(day, slots)
+    } else {
+      F64.infinity()
+    }
+  }
+
+  var lowest = F64.infinity()
+  for start in from..day.hours.open.until by day.hours.grid {
+    for visit in 0..day.visits.size {
+      slots.push(Slot { start, visit })
+      lowest = min(lowest, lowest_cost(day, edit slots, start + day.hours.grid, remaining - 1))
+      _ = slots.pop()
+    }
+  }
+
+  lowest
+}
+
+test "on these small days, the plan is as cheap as any template" {
+  var day = short_day()
+  day.costs = Costs { waiting: 1.0, idle: each(0.25, 1.0, 4.0), overtime: each(0.5, 6.0) }
+  day.visits[filling].count = 2
+  if each(false, true) { day.pins.push(slot_at(11, 30, checkup)) }
+
+  var slots = List<Slot>()
+  lowest = lowest_cost(day, edit slots, day.hours.open.from, 4)
+  expect (expected_cost(day, plan(day, none)) - lowest).abs() < 1.0e-9
+}
+
+test "a plan that's given back as the starting template is kept" (sketch: Sketch) {
+  (day, start) = sketch.day_and_template()
+  slots = plan(day, start)
+  expect plan(day, slots) == slots
+}
