@@ -1,5 +1,7 @@
 // These tests run the real main on a simulated machine.
 import server/scenarios { CommandResult, run_command }
+import ./day { Day, Slot, Span }
+import ./samples { Sketch }
 
 // Every visit is pinned, so the figures can be worked out by hand.
 const pinned_day = """
@@ -136,5 +138,93 @@ test "an invalid starting template is left out with a warning" with scenarios {
       stdout: run_with_starting("").stdout,
       stderr: "spacing: the starting template was left out: {reason}\n",
     }
+  })
+}
+
+fn clock(time: Int) -> Text { "{(time / 60).zero_pad(2)}:{(time % 60).zero_pad(2)}" }
+fn span_text(span: Span) -> Text { "{clock(span.from)}-{clock(span.until)}" }
+
+fn file_text(day: Day, starting: [Slot]) -> Text {
+  var text = "hours {span_text(day.hours.open)}\ngrid {day.hours.grid}\n"
+  if day.hours.lunch is some(lunch) { text.add("lunch {span_text(lunch)}\n") }
+  text.add("waiting-cost {day.costs.waiting}\nidle-cost {day.costs.idle}\n")
+  text.add("overtime-cost {day.costs.overtime}\n")
+  for visit in day.visits {
+    text.add("visit {visit.name}\ncount {visit.count}\nno-show {100.0 * visit.no_show}%\n")
+    for bars in visit.lengths.sorted_by(bar => bar.minutes).chunks_by(bar => bar.minutes) {
+      var chance = 0.0
+      for bar in bars { chance += bar.chance }
+      text.add("lengths {bars[0].minutes}:{chance}\n")
+    }
+  }
+
+  for pin in day.pins {
+    text.add("pin {clock(pin.start)} {day.visits[pin.visit].name}\n")
+  }
+
+  for slot in starting {
+    text.add("slot {clock(slot.start)} {day.visits[slot.visit].name}\n")
+  }
+
+  text
+}
+
+// The proofs end where printing begins, so this reads the rules off the page.
+test "the printed template keeps every rule" (sketch: Sketch) with scenarios {
+  (day, starting) = sketch.day_and_template()
+  with_tool(() => {
+    outcome = run_command("-", input: file_text(day, starting))
+    expect outcome.exit_code == 0 and outcome.stderr == ""
+
+    lines = outcome.stdout.lines()
+    rows = lines.filter(line => line.get(2) == ':' and not line.contains("lunch"))
+    expect rows.size == starting.size
+    for visit in day.visits {
+      expect rows.count(row => row.contains(visit.name)) == visit.count
+    }
+
+    for pin in day.pins {
+      expect rows.any(
+        row => row.starts_with("{clock(pin.start)}  {day.visits[pin.visit].name} (pinned)")
+      )
+    }
+
+    var starts = List<Text>()
+    for time in day.hours.open.from..day.hours.open.until by day.hours.grid {
+      if day.hours.lunch is some(lunch) and lunch.from <= time < lunch.until { continue }
+      if rows.any(row => row.starts_with(clock(time))) { starts.push(clock(time)) }
+    }
+
+    expect rows.map(row => Text(row[..5])) == starts
+
+    if not starting.is_empty() {
+      cost_line = lines.first_where(line => line.starts_with("Expected cost")) else ""
+      costs = cost_line.words().filter_map(word => word.to_float())
+      expect costs.size == 2 and costs[0] <= costs[1]
+    }
+  })
+}
+
+// Changes one byte of a valid file, or truncates the file there.
+test "a damaged file is planned or refused, with no crash" (position: u16, new_byte: u8?)
+    with scenarios {
+  var input = copy "{pinned_day}\nslot 11:00 checkup # A note".bytes
+  index = Int(position) % input.size
+  if new_byte is some(byte) { input[index] = byte } else { input.truncate(index) }
+  with_tool(() => {
+    scenarios.write_file("damaged", input)
+    outcome = run_command("damaged")
+    expect (outcome.exit_code == 0 and outcome.stdout.contains("Expected cost"))
+      or (outcome.exit_code == 1
+        and outcome.stdout == ""
+        and outcome.stderr.starts_with("spacing: "))
+  })
+}
+
+test "output that nobody reads exits with 3" with scenarios {
+  with_tool(() => {
+    process = scenarios.start_command("day.txt")
+    process.close_output()
+    expect process.wait_for_exit(1m) == 3
   })
 }

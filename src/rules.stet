@@ -25,6 +25,14 @@ pub spec fn is_valid(day: Day, slots: [Slot]) -> Bool {
     and is_in_order(slots)
 }
 
+// Nobody is double-booked, and so nobody is booked over a pin either.
+pub proof fn no_start_is_shared(day: Day, slots: [Slot]) {
+  require is_valid(day, slots)
+  claim every later in 0..slots.size {
+    every earlier in 0..later { slots[earlier].start != slots[later].start }
+  }
+}
+
 pub type Breach =
   | closed(Time)
   | during_lunch(Time)
