@@ -29,3 +29,19 @@ The spec is a brief, so these were decided here. Each would change the templates
    imply for the template that's printed.
 7. If my visits can be booked at all, I get a template. If they can't, or I mistyped something, I'm
    told why.
+
+## Other rules that a user would notice
+
+- The same file always gives the same template.
+- A starting template is only changed for a lower cost, never for an equal one. So a result that's
+  given back as the starting template comes out unchanged.
+- It's the expected cost that falls. The chance of finishing late can rise if overtime is cheap.
+- A visit may run past closing, so a day with too much work is planned and shown as late. Only a day
+  with more visits than bookable starts is refused. Ending exactly at closing isn't late.
+- A slot may start at the end of lunch, but not at its beginning or at closing. The grid doesn't
+  restart after lunch, and the day doesn't cross midnight.
+- A slot's wait assumes that its patient comes. The day's total counts only those who do.
+- Keywords and visit names match in any case. A setting, a visit type, a length or a pin that's
+  given twice is a mistake, and so is a `slot` line that names an unknown visit type.
+- Lengths are whole minutes from 1 to 1440. Costs and histogram counts run from 0 to a trillion.
+- A chance that's nearly 0% or 100% prints as <0.1% or >99.9%.
