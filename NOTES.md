@@ -15,6 +15,9 @@ The spec is a brief, so these were decided here. Each would change the templates
   for overtime, since the amount of work in the day is fixed.
 - **What does overtime cost?** The spec has the desk enter only the costs of waiting and idleness.
   Overtime may be given too, and is otherwise 1.5 times the larger of those two.
+- **Should finishing late cost something in itself?** The desk wants to run late less often, but the
+  spec has the search lower the expected cost. So only minutes are priced, and the chance of
+  finishing late can rise, even when the cost of overtime is raised.
 - **What if the starting template isn't valid?** The program says why, leaves it out, and still
   plans the day. A pin that can't be kept is an error.
 
@@ -35,7 +38,6 @@ The spec is a brief, so these were decided here. Each would change the templates
 - The same file always gives the same template.
 - A starting template is only changed for a lower cost, never for an equal one. So a result that's
   given back as the starting template comes out unchanged.
-- It's the expected cost that falls. The chance of finishing late can rise if overtime is cheap.
 - A visit may run past closing, so a day with too much work is planned and shown as late. Only a day
   with more visits than bookable starts is refused. Ending exactly at closing isn't late.
 - A slot may start at the end of lunch, but not at its beginning or at closing. The grid doesn't

@@ -35,7 +35,12 @@ Waits and other lengths are in minutes.
 ```
 
 So a patient at 09:30 waits 5.4 minutes on average, not at all on at least half of all days, and 20
-minutes or less on nine days in ten. To finish late less often, raise `overtime-cost`.
+minutes or less on nine days in ten.
+
+It's the expected cost that falls. The chance of finishing late is reported, but isn't part of that
+cost. `overtime-cost` prices each minute of work in lunch or after closing alike, so raising it can
+move work from lunch to the end of the day, and make finishing late more likely. If that chance is
+what you care about, try a few costs and compare the reports.
 
 ## The day file
 

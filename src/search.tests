@@ -15,6 +15,19 @@ test "costly waiting spreads slots out, and costly idleness packs them" {
     == [slot_at(11, 0, checkup), slot_at(11, 20, checkup)]
 }
 
+// At 11:20 the filling runs 20 minutes into lunch on average. At 13:00 it runs only 5 past closing,
+// but leaves the chair idle for 40.
+test "dearer overtime can make finishing late more likely" {
+  var day = Day { ..short_day(), pins: [slot_at(11, 0, checkup)] }
+  day.visits[checkup].count = 1
+  day.visits[checkup].lengths = [Bar { minutes: 20, chance: 1.0 }]
+  day.visits[filling].no_show = 0.0
+
+  (overtime, late_chance) = each((1.0, 0.0), (10.0, 0.5))
+  day.costs = Costs { waiting: 1.0, idle: 1.0, overtime }
+  expect forecast.forecast(day, plan(day, none)).late_chance == late_chance
+}
+
 test "when nothing costs anything, nothing moves" {
   start = [slot_at(11, 10, checkup), slot_at(13, 50, checkup)]
   expect plan(two_checkups(waiting: 0.0, idle: 0.0), start) == start
