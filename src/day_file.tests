@@ -1,4 +1,4 @@
-import ./samples { checkup, filling, short_day, slot_at }
+import ./samples { checkup, file_text, filling, large_day, short_day, slot_at }
 
 const short_file = """
   hours 11:00-14:00
@@ -19,6 +19,27 @@ const short_file = """
 
 test "a whole day is read, and its histograms become chances" {
   expect parse(short_file) == DayFile { day: short_day(), starting: none }
+}
+
+// The proofs about templates begin at the day as it was read, so nothing may be lost before that.
+test "a day of any size reads back as it was written" (seed: u32) {
+  (day, template) = large_day(seed)
+  expect parse(file_text(day, [])) == DayFile { day, starting: none }
+  if not template.is_empty() {
+    expect parse(file_text(day, template.reversed())) == DayFile { day, starting: template }
+  }
+}
+
+test "a pin or a starting slot can be at any minute of the day" {
+  var day = short_day()
+  day.hours = Hours { open: Span { from: 0, until: 24 * 60 }, lunch: none, grid: 1 }
+  day.visits[checkup].count = 12 * 60
+  day.visits[filling].count = 12 * 60
+  template = List.filled_by(24 * 60, start => Slot { start, visit: start % 2 })
+  expect parse(file_text(day, template)).starting == template
+
+  day.pins = template
+  expect parse(file_text(day, [])).day == day
 }
 
 test "comments, blank lines, tabs, capitals and a Windows editor's marks are allowed" {

@@ -61,7 +61,7 @@ fn every_outcome(day: Day, slots: [Slot]) -> List<Outcome> {
 fn play_out(day: Day, slots: [Slot]) -> (Totals, F64, List<Map<Int, F64>>) {
   var totals = Totals {}, late_chance = 0.0
   var waits = List.filled(slots.size, Map<Int, F64>())
-  is_lunch = List.filled_by(24 * 60, minute => {
+  is_lunch = List.filled_by(2 * 24 * 60, minute => {
     day.hours.lunch is some(lunch) and lunch.from <= minute < lunch.until
   })
 

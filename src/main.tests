@@ -1,7 +1,6 @@
 // These tests run the real main on a simulated machine.
 import server/scenarios { CommandResult, run_command }
-import ./day { Day, Slot, Span }
-import ./samples { Sketch }
+import ./samples { Sketch, clock, file_text }
 
 // Every visit is pinned, so the figures can be worked out by hand.
 const pinned_day = """
@@ -139,34 +138,6 @@ test "an invalid starting template is left out with a warning" with scenarios {
       stderr: "spacing: the starting template was left out: {reason}\n",
     }
   })
-}
-
-fn clock(time: Int) -> Text { "{(time / 60).zero_pad(2)}:{(time % 60).zero_pad(2)}" }
-fn span_text(span: Span) -> Text { "{clock(span.from)}-{clock(span.until)}" }
-
-fn file_text(day: Day, starting: [Slot]) -> Text {
-  var text = "hours {span_text(day.hours.open)}\ngrid {day.hours.grid}\n"
-  if day.hours.lunch is some(lunch) { text.add("lunch {span_text(lunch)}\n") }
-  text.add("waiting-cost {day.costs.waiting}\nidle-cost {day.costs.idle}\n")
-  text.add("overtime-cost {day.costs.overtime}\n")
-  for visit in day.visits {
-    text.add("visit {visit.name}\ncount {visit.count}\nno-show {100.0 * visit.no_show}%\n")
-    for bars in visit.lengths.sorted_by(bar => bar.minutes).chunks_by(bar => bar.minutes) {
-      var chance = 0.0
-      for bar in bars { chance += bar.chance }
-      text.add("lengths {bars[0].minutes}:{chance}\n")
-    }
-  }
-
-  for pin in day.pins {
-    text.add("pin {clock(pin.start)} {day.visits[pin.visit].name}\n")
-  }
-
-  for slot in starting {
-    text.add("slot {clock(slot.start)} {day.visits[slot.visit].name}\n")
-  }
-
-  text
 }
 
 // The proofs end where printing begins, so this reads the rules off the page.

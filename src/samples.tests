@@ -1,4 +1,5 @@
 // Days and slots for the tests of several modules.
+import random { Rng }
 import ./day { Bar, Costs, Day, Hours, Slot, Span, VisitType }
 
 pub const checkup = 0
@@ -35,8 +36,21 @@ pub fn short_day() -> Day {
   }
 }
 
+// The times when a slot may start, found without the program's help.
+pub fn grid_times(hours: Hours) -> List<Int> {
+  var times = List<Int>()
+  for time in hours.open.from..hours.open.until by hours.grid {
+    if not (hours.lunch is some(lunch) and lunch.from <= time < lunch.until) { times.push(time) }
+  }
+
+  times
+}
+
 type Tiny = Int where 0 <= it <= 3
 type Small = Int where 0 <= it <= 15
+
+// A sketched day lasts two hours at most, so it can end as late as midnight.
+type Opening = Int where 0 <= it <= 22 * 60
 
 // A generated slot: how many bookable times to skip before it, and its visit type.
 pub data SlotSketch { skip: Tiny, visit: Tiny, is_pinned: Bool }
@@ -45,6 +59,7 @@ data VisitSketch { no_show_quarters: Tiny, never_shows: Bool, bars: [(Small, Tin
 
 // The numbers from which a small day, and a valid template for it, are generated.
 pub data Sketch {
+  opens: Opening,
   unit: Tiny,
   grid: Tiny,
   morning: Small,
@@ -69,11 +84,10 @@ fn VisitSketch.visit_type(self, name: Str, count: Size, unit: Int) -> VisitType 
 
 // Lunch and closing can fall between grid times, and lunch can be at either end of the day.
 fn Sketch.hours(self) -> Hours {
-  opens = 8 * 60 + 5
-  lunch_from = opens + @morning * 3
+  lunch_from = @opens + @morning * 3
   lunch_until = lunch_from + @lunch * 2
   Hours {
-    open: Span { from: opens, until: max(lunch_until + @afternoon * 3, opens + 1) },
+    open: Span { from: @opens, until: max(lunch_until + @afternoon * 3, @opens + 1) },
     lunch: if @lunch > 0 { Span { from: lunch_from, until: lunch_until } } else { none },
     grid: (@grid + 1) * (@unit + 1),
   }
@@ -81,11 +95,7 @@ fn Sketch.hours(self) -> Hours {
 
 pub fn Sketch.day_and_template(self) -> (Day, List<Slot>) {
   hours = @hours()
-  var times = List<Int>()
-  for time in hours.open.from..hours.open.until by hours.grid {
-    if not (hours.lunch is some(lunch) and lunch.from <= time < lunch.until) { times.push(time) }
-  }
-
+  times = grid_times(hours)
   var slots = List<Slot>(), pins = List<Slot>(), next = 0
   for maybe in @slots {
     sketch = maybe else continue
@@ -101,4 +111,80 @@ pub fn Sketch.day_and_template(self) -> (Day, List<Slot>) {
 
   costs = Costs { waiting: F64(@costs[0]), idle: F64(@costs[1]), overtime: F64(@costs[2]) }
   (Day { hours, costs, visits, pins }, slots)
+}
+
+fn random_span(edit rng: Rng, from: Int, until: Int) -> Span {
+  start = if rng.chance(0.2) { from } else { from + rng.below((until - from + 1) / 2) }
+  end = if rng.chance(0.2) { until } else { until - rng.below(until - start) }
+  Span { from: start, until: end }
+}
+
+// Chances are whole numbers of 64ths, which a file can hold exactly.
+fn random_visit_type(edit rng: Rng, name: Str, count: Size) -> VisitType {
+  var lengths = List<Bar>(), minutes = 0, left = 64
+  while left > 0 {
+    share = 1 + rng.below(left)
+    minutes += 1 + rng.below(20)
+    lengths.push(Bar { minutes, chance: F64(share) / 64.0 })
+    left -= share
+  }
+
+  VisitType { name, count, no_show: F64(rng.below(65)) / 64.0, lengths }
+}
+
+// Returns a day of any hours, with up to `most` slots, and a valid template for it. Often every
+// start is booked, or every slot is pinned.
+pub fn large_day(seed: u32, most: Size = 24 * 60) -> (Day, List<Slot>) {
+  var rng = random.new(seed)
+  open = random_span(edit rng, 0, 24 * 60)
+  hours = Hours {
+    open,
+    lunch: if rng.chance(0.8) { random_span(edit rng, open.from, open.until) } else { none },
+    grid: [1, 5, 10, 15, 1 + rng.below(90)][rng.below(5)],
+  }
+
+  times = grid_times(hours)
+  slot_count = min(if rng.chance(0.3) { times.size } else { rng.below(times.size + 1) }, most)
+  type_count = 1 + rng.below(12)
+  slots = rng.sample(times, slot_count)
+    .sorted()
+    .map(start => { Slot { start, visit: rng.below(type_count) } })
+
+  pins = rng.sample(slots, if rng.chance(0.2) { slots.size } else { rng.below(slots.size + 1) })
+  visits = List.filled_by(type_count, visit => {
+    random_visit_type(edit rng, "type {visit}", slots.count(slot => slot.visit == visit))
+  })
+
+  prices = List.filled_by(3, _ => F64(rng.below(400)) / 4.0)
+  costs = Costs { waiting: prices[0], idle: prices[1], overtime: prices[2] }
+  (Day { hours, costs, visits, pins }, slots)
+}
+
+pub fn clock(time: Int) -> Text { "{(time / 60).zero_pad(2)}:{(time % 60).zero_pad(2)}" }
+fn span_text(span: Span) -> Text { "{clock(span.from)}-{clock(span.until)}" }
+
+// Histograms are written as counts out of 64, so the reader has to turn them back into chances.
+pub fn file_text(day: Day, starting: [Slot]) -> Text {
+  var text = "hours {span_text(day.hours.open)}\ngrid {day.hours.grid}\n"
+  if day.hours.lunch is some(lunch) { text.add("lunch {span_text(lunch)}\n") }
+  text.add("waiting-cost {day.costs.waiting}\nidle-cost {day.costs.idle}\n")
+  text.add("overtime-cost {day.costs.overtime}\n")
+  for visit in day.visits {
+    text.add("visit {visit.name}\ncount {visit.count}\nno-show {100.0 * visit.no_show}%\n")
+    for bars in visit.lengths.sorted_by(bar => bar.minutes).chunks_by(bar => bar.minutes) {
+      var chance = 0.0
+      for bar in bars { chance += bar.chance }
+      text.add("lengths {bars[0].minutes}:{64.0 * chance}\n")
+    }
+  }
+
+  for pin in day.pins {
+    text.add("pin {clock(pin.start)} {day.visits[pin.visit].name}\n")
+  }
+
+  for slot in starting {
+    text.add("slot {clock(slot.start)} {day.visits[slot.visit].name}\n")
+  }
+
+  text
 }

@@ -55,7 +55,7 @@ test "moving one slot by a grid step doesn't help" (sketch: Sketch) {
   for at in 0..slots.size {
     for steps in [-1, 1] {
       var other = copy slots
-      other[at].start += steps * day.hours.grid
+      other[at].start = Time.of(slots[at].start + steps * day.hours.grid) else continue
       expect is_no_better(day, other, slots)
     }
   }
