@@ -1,5 +1,7 @@
 // These tests run the real main on a simulated machine.
 import server/scenarios { CommandResult, run_command }
+import ./day { Day, Slot }
+import ./model { Figures }
 import ./samples { Sketch, clock, file_text }
 
 // Every visit is pinned, so the figures can be worked out by hand.
@@ -56,6 +58,14 @@ test "a day is read from a file or from standard input" with scenarios {
   with_tool(() => {
     expect run_command("day.txt") == CommandResult { stdout: pinned_report }
     expect run_command("-", input: pinned_day) == CommandResult { stdout: pinned_report }
+  })
+}
+
+// The first checkup takes 20, 40 or 60 minutes, so the second patient waits 0, 10 or 30.
+test "a row has the average wait, the median and the wait on nine days in ten" with scenarios {
+  with_tool(() => {
+    expect run_edited("20:1 40:1", "20:1 40:6 60:3").stdout.lines()[2]
+      == "11:30  checkup (pinned)          15.0                 10               30"
   })
 }
 
@@ -174,6 +184,91 @@ test "the printed template keeps every rule" (sketch: Sketch) with scenarios {
       expect costs.size == 2 and costs[0] <= costs[1]
     }
   })
+}
+
+// Returns each printed slot, and the three figures beside it.
+fn read_rows(day: Day, page: Str) -> List<(Slot, List<Text>)> {
+  rows = page.lines().filter(line => line.get(2) == ':' and not line.contains("lunch"))
+  rows.map(row => {
+    hour = row[..2].to_int() else panic("a row begins with its hour")
+    minute = row[3..5].to_int() else panic("the minute comes next")
+    visit = day.visits.find_where(known => row[7..].starts_with("{known.name} "))
+      else panic("a row names its visit type")
+    cells = row.words().list().last_items(3).map(word => Text(word))
+    (Slot { start: hour * 60 + minute, visit }, cells)
+  })
+}
+
+// Whether the text is the exact figure, rounded to this many places.
+fn is_rounded(text: Str, exact: F64, places: Int) -> Bool {
+  text.to_float() is some(printed)
+    and text.cut('.').1?.size == places
+    and (printed - exact).abs() <= 0.5 / (10.0).powi(places) + 1.0e-8
+}
+
+fn is_percentage(text: Str, exact: F64) -> Bool {
+  match text {
+    "0.0%" => exact == 0.0
+    "<0.1%" => 0.0 < exact < 0.001
+    ">99.9%" => 0.999 < exact < 1.0
+    "100.0%" => exact > 1.0 - 1.0e-11
+    else => text.strip_suffix("%") is some(digits) and is_rounded(digits, 100.0 * exact, 1)
+  }
+}
+
+// Returns the words that follow a label in the summary, one for each column.
+fn summary_cells(page: Str, label: Str) -> List<Text> {
+  rest = page.lines().filter_map(line => line.strip_prefix("{label} ")).first()
+    else panic("the summary has each label")
+  rest.words().map(word => Text(word))
+}
+
+fn expect_summary(day: Day, page: Str, columns: [Figures]) {
+  closing = clock(day.hours.open.until)
+  expect summary_cells(page, "Expected cost").size == columns.size
+  for column, figures in columns {
+    chance = summary_cells(page, "Chance of finishing after {closing}")[column]
+    expect is_percentage(chance, figures.late_chance)
+    expect is_rounded(summary_cells(page, "Expected cost")[column], figures.cost(day.costs), 2)
+
+    minutes: List<(Text, F64)> = [
+      ("Expected waiting, all patients", figures.waiting),
+      ("Expected idle chair time", figures.idle),
+      ("Expected overtime in lunch", figures.in_lunch),
+      ("Expected overtime after {closing}", figures.after_close),
+    ]
+    for (label, exact) in minutes {
+      expect is_rounded(summary_cells(page, label)[column], exact, 1)
+    }
+  }
+}
+
+// Runs the program, reads the template off its page, and compares every figure with the model's.
+fn expect_true_figures(day: Day, starting: [Slot], figures_for: fn([Slot]) -> Figures) {
+  page = run_command("-", input: file_text(day, starting)).stdout
+  rows = read_rows(day, page)
+  expect rows.size == day.visits.sum(visit => visit.count)
+
+  figures = figures_for(rows.map(row => row.0))
+  for at, (_, cells) in rows {
+    expect is_rounded(cells[0], figures.average_wait(at), 1)
+    expect cells[1].to_int() is some(median) and figures.is_shortest_wait(at, median, 0.5)
+    expect cells[2].to_int() is some(most) and figures.is_shortest_wait(at, most, 0.9)
+  }
+
+  var columns: List<Figures> = [figures]
+  if not starting.is_empty() { columns.push(figures_for(starting)) }
+  expect_summary(day, page, columns)
+  expect columns.all(other => figures.cost(day.costs) <= other.cost(day.costs) + 1.0e-8)
+}
+
+test "every printed figure agrees with playing out the printed template" (
+  sketch: Sketch,
+  is_given: Bool,
+) with scenarios {
+  (day, template) = sketch.day_and_template()
+  starting: List<Slot> = if is_given { template } else { [] }
+  with_tool(() => expect_true_figures(day, starting, slots => model.play_out(day, slots)))
 }
 
 // Changes one byte of a valid file, or truncates the file there.

@@ -1,0 +1,93 @@
+// A slow, plain account of how a template runs. It shares no code with the forecast that it checks.
+import ./day { Costs, Day, Slot }
+
+// Expected minutes for the whole day. `waits` has the chance of each wait, for each slot.
+pub data Figures {
+  waits: List<Map<Int, F64>>,
+  waiting: F64 = 0.0,
+  idle: F64 = 0.0,
+  in_lunch: F64 = 0.0,
+  after_close: F64 = 0.0,
+  late_chance: F64 = 0.0,
+}
+
+pub fn Figures.cost(self, costs: Costs) -> F64 {
+  costs.waiting * @waiting + costs.idle * @idle + costs.overtime * (@in_lunch + @after_close)
+}
+
+pub fn Figures.average_wait(self, at: Size) -> F64 {
+  var average = 0.0
+  for minutes, chance in @waits[at] { average += chance * F64(minutes) }
+  average
+}
+
+fn Figures.chance_within(self, at: Size, limit: Int) -> F64 {
+  var sum = 0.0
+  for minutes, chance in @waits[at] {
+    if minutes <= limit { sum += chance }
+  }
+
+  sum
+}
+
+// Whether `limit` is the shortest wait that isn't exceeded on this share of all days.
+pub fn Figures.is_shortest_wait(self, at: Size, limit: Int, share: F64) -> Bool {
+  @chance_within(at, limit - 1) < share - 1.0e-12 <= @chance_within(at, limit)
+}
+
+// One way that the day can go: each patient's length, or none for a no-show.
+data Outcome { chance: F64, lengths: List<Int?> }
+
+fn every_outcome(day: Day, slots: [Slot]) -> List<Outcome> {
+  var outcomes: List<Outcome> = [Outcome { chance: 1.0, lengths: [] }]
+  for slot in slots {
+    visit_type = day.visits[slot.visit]
+    var choices: List<(F64, Int?)> = [(visit_type.no_show, none)]
+    for bar in visit_type.lengths {
+      choices.push(((1.0 - visit_type.no_show) * bar.chance, Int(bar.minutes)))
+    }
+
+    outcomes = outcomes.flat_map(before => choices.map(((chance, length)) => {
+      var lengths = before.lengths
+      lengths.push(length)
+      Outcome { chance: before.chance * chance, lengths }
+    }))
+  }
+
+  outcomes
+}
+
+// Plays out every outcome, and looks at the chair one minute at a time.
+pub fn play_out(day: Day, slots: [Slot]) -> Figures {
+  var figures = Figures { waits: List.filled(slots.size, Map<Int, F64>()) }
+  is_lunch = List.filled_by(2 * 24 * 60, minute => {
+    day.hours.lunch is some(lunch) and lunch.from <= minute < lunch.until
+  })
+
+  for outcome in every_outcome(day, slots) {
+    var now: Int = day.hours.open.from, is_late = false
+    for at, slot in slots {
+      while now < slot.start {
+        if not is_lunch[now] { figures.idle += outcome.chance }
+        now += 1
+      }
+
+      figures.waits[at].get_or_insert(now - slot.start, 0.0) += outcome.chance
+      length = outcome.lengths[at] else continue
+      figures.waiting += outcome.chance * F64(now - slot.start)
+      for _ in 0..length {
+        if is_lunch[now] { figures.in_lunch += outcome.chance }
+        if now >= day.hours.open.until {
+          figures.after_close += outcome.chance
+          is_late = true
+        }
+
+        now += 1
+      }
+    }
+
+    if is_late { figures.late_chance += outcome.chance }
+  }
+
+  figures
+}
