@@ -1,5 +1,5 @@
 import ./model { Figures }
-import ./samples { Sketch, checkup, filling, short_day, slot_at }
+import ./samples { Sketch, checkup, filling, large_day, short_day, slot_at }
 
 test "a day that's small enough to work out by hand" {
   slots = [slot_at(11, 0, checkup), slot_at(11, 30, checkup), slot_at(13, 0, filling)]
@@ -57,4 +57,14 @@ fn expect_agreement(day: Day, slots: [Slot], figures: Figures) {
 test "the forecast agrees with playing out every outcome" (sketch: Sketch) {
   (day, slots) = sketch.day_and_template()
   expect_agreement(day, slots, model.play_out(day, slots))
+}
+
+test "the forecast agrees with the merged model on small days" (sketch: Sketch) {
+  (day, slots) = sketch.day_and_template()
+  expect_agreement(day, slots, model.play_merged(day, slots))
+}
+
+test "the forecast agrees with the merged model on days of a real size" (seed: u32) {
+  (day, slots) = large_day(seed, most: 30)
+  expect_agreement(day, slots, model.play_merged(day, slots))
 }

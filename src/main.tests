@@ -2,7 +2,7 @@
 import server/scenarios { CommandResult, run_command }
 import ./day { Day, Slot }
 import ./model { Figures }
-import ./samples { Sketch, clock, file_text }
+import ./samples { Sketch, clock, file_text, large_day }
 
 // Every visit is pinned, so the figures can be worked out by hand.
 const pinned_day = """
@@ -248,6 +248,7 @@ fn expect_true_figures(day: Day, starting: [Slot], figures_for: fn([Slot]) -> Fi
   page = run_command("-", input: file_text(day, starting)).stdout
   rows = read_rows(day, page)
   expect rows.size == day.visits.sum(visit => visit.count)
+  expect day.pins.all(pin => rows.any(row => row.0 == pin))
 
   figures = figures_for(rows.map(row => row.0))
   for at, (_, cells) in rows {
@@ -269,6 +270,14 @@ test "every printed figure agrees with playing out the printed template" (
   (day, template) = sketch.day_and_template()
   starting: List<Slot> = if is_given { template } else { [] }
   with_tool(() => expect_true_figures(day, starting, slots => model.play_out(day, slots)))
+}
+
+// Every slot is pinned, which spares the search.
+test "every printed figure agrees with the model on days of a real size" (seed: u32)
+    with scenarios {
+  (unpinned_day, template) = large_day(seed, most: 24)
+  day = Day { ..unpinned_day, pins: template }
+  with_tool(() => expect_true_figures(day, template, slots => model.play_merged(day, slots)))
 }
 
 // Changes one byte of a valid file, or truncates the file there.

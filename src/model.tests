@@ -1,5 +1,5 @@
 // A slow, plain account of how a template runs. It shares no code with the forecast that it checks.
-import ./day { Costs, Day, Slot }
+import ./day { Costs, Day, Slot, Span }
 
 // Expected minutes for the whole day. `waits` has the chance of each wait, for each slot.
 pub data Figures {
@@ -87,6 +87,45 @@ pub fn play_out(day: Day, slots: [Slot]) -> Figures {
     }
 
     if is_late { figures.late_chance += outcome.chance }
+  }
+
+  figures
+}
+
+fn minutes_in(span: Span?, from: Int, until: Int) -> Int {
+  known = span else return 0
+  max(min(until, known.until) - max(from, known.from), 0)
+}
+
+// Gives the same figures for a day with too many outcomes to list, by treating as one all those
+// that leave the chair free at the same time.
+pub fn play_merged(day: Day, slots: [Slot]) -> Figures {
+  var figures = Figures { waits: List.filled(slots.size, Map<Int, F64>()) }
+  var free_at = Map<Int, F64>()
+  free_at[day.hours.open.from] = 1.0
+  for at, slot in slots {
+    visit_type = day.visits[slot.visit]
+    var next = Map<Int, F64>()
+    for free, chance in free_at {
+      begin = max(free, slot.start)
+      figures.idle += chance * F64(begin - free - minutes_in(day.hours.lunch, free, begin))
+      figures.waits[at].get_or_insert(begin - slot.start, 0.0) += chance
+      next.get_or_insert(begin, 0.0) += chance * visit_type.no_show
+      for bar in visit_type.lengths {
+        seen = chance * (1.0 - visit_type.no_show) * bar.chance
+        end = begin + bar.minutes
+        figures.waiting += seen * F64(begin - slot.start)
+        figures.in_lunch += seen * F64(minutes_in(day.hours.lunch, begin, end))
+        figures.after_close += seen * F64(max(end - max(begin, day.hours.open.until), 0))
+        next.get_or_insert(end, 0.0) += seen
+      }
+    }
+
+    free_at = next
+  }
+
+  for free, chance in free_at {
+    if free > day.hours.open.until { figures.late_chance += chance }
   }
 
   figures
