@@ -32,3 +32,27 @@ test "a slot jumps over others to a free time" {
   expect after(:jump(0, 7)) == [(1, 1), (5, 2), (7, 0)]
   expect after(:jump(0, 5)) is none
 }
+
+test "every run is shifted both ways, however long it is" {
+  tried = Set.of(shifts(60))
+  for last in 0..60 {
+    for first in 0..=last {
+      expect tried.has(:shift(first, last, 1)) and tried.has(:shift(first, last, -1))
+    }
+  }
+}
+
+test "every two slots are rearranged, and every slot tries every free time" {
+  tried = Set.of(rearrangements(60, 150))
+  for last in 0..60 {
+    for position in 0..150 { expect tried.has(:jump(last, position)) }
+    for first in 0..last {
+      expect tried.has(:swap(first, last)) and tried.has(:swap_with_gaps(first, last))
+
+      // For neighbors, a reorder is the same as a swap with gaps.
+      if first + 1 < last {
+        expect tried.has(:reorder(first, last)) and tried.has(:reorder(last, first))
+      }
+    }
+  }
+}

@@ -1,4 +1,5 @@
 import ./day { Bar, Costs, VisitType }
+import ./day_file
 import ./samples { Sketch, checkup, filling, short_day, slot_at }
 
 // Two checkups of 20 or 40 minutes, and nothing else.
@@ -49,6 +50,59 @@ fn is_no_better(day: Day, other: [Slot], slots: [Slot]) -> Bool {
     or expected_cost(day, other) >= expected_cost(day, slots) - 1.0e-5
 }
 
+// Moves each run of unpinned slots by one bookable time, stepping over lunch and the pins.
+fn expect_no_shift_helps(day: Day, slots: [Slot]) {
+  times = samples.grid_times(day.hours).filter(time => not day.pins.any(pin => pin.start == time))
+  unpinned = slots.filter(slot => not day.pins.has(slot))
+  for first in 0..unpinned.size {
+    for steps in [-1, 1] {
+      var other = copy unpinned
+      for last in first..unpinned.size {
+        position = times.find(other[last].start) else panic("the template is valid")
+        other[last].start = times.get(position + steps) else break
+        expect is_no_better(day, (other + day.pins).sorted_by(slot => slot.start), slots)
+      }
+    }
+  }
+}
+
+fn expect_no_swap_helps(day: Day, slots: [Slot]) {
+  for at, slot in slots {
+    for with_at in 0..at {
+      var other = copy slots
+      other[at].visit = slots[with_at].visit
+      other[with_at].visit = slot.visit
+      expect is_no_better(day, other, slots)
+    }
+  }
+}
+
+fn expect_no_other_time_helps(day: Day, slots: [Slot]) {
+  for at in 0..slots.size {
+    for time in day.hours.open.from..day.hours.open.until {
+      var other = copy slots
+      other[at].start = time
+      expect is_no_better(day, other.sorted_by(moved => moved.start), slots)
+    }
+  }
+}
+
+test "shifting a run of slots doesn't help" (sketch: Sketch) {
+  (day, start) = sketch.day_and_template()
+  expect_no_shift_helps(day, plan(day, start))
+}
+
+const mixed_file: [u8] = embed "../test/days/mixed.txt"
+
+// One attempt is enough here, since the plan is the cheapest of them.
+test "on a day of a real size, no shift, swap or other time helps" {
+  day = day_file.parse(mixed_file.utf8_lossy()).day
+  slots = attempt(day, each(0..3))
+  expect_no_shift_helps(day, slots)
+  expect_no_swap_helps(day, slots)
+  expect_no_other_time_helps(day, slots)
+}
+
 test "moving one slot by a grid step doesn't help" (sketch: Sketch) {
   (day, start) = sketch.day_and_template()
   slots = improve(day, start)
@@ -64,20 +118,8 @@ test "moving one slot by a grid step doesn't help" (sketch: Sketch) {
 test "swapping two visits, or moving one to any other time, doesn't help" (sketch: Sketch) {
   (day, start) = sketch.day_and_template()
   slots = improve(day, start)
-  for at, slot in slots {
-    for with_at in 0..at {
-      var other = copy slots
-      other[at].visit = slots[with_at].visit
-      other[with_at].visit = slot.visit
-      expect is_no_better(day, other, slots)
-    }
-
-    for time in day.hours.open.from..day.hours.open.until {
-      var other = copy slots
-      other[at].start = time
-      expect is_no_better(day, other.sorted_by(moved => moved.start), slots)
-    }
-  }
+  expect_no_swap_helps(day, slots)
+  expect_no_other_time_helps(day, slots)
 }
 
 test "the visit whose length is certain goes first" {
