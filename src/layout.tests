@@ -1,4 +1,4 @@
-import ./samples { Sketch, checkup, filling, short_day, slot_at }
+import ./samples { Sketch, checkup, filling, grid_times, large_day, short_day, slot_at }
 
 fn with_pins(pins: List<Slot>) -> Day { Day { ..short_day(), pins } }
 
@@ -27,6 +27,7 @@ test "every start can be booked, but no more" {
 test "pins that can't be kept are obstacles" {
   expect find_obstacle(with_pins([slot_at(12, 0, filling)])) == :unbookable_pin(:during_lunch(720))
   expect find_obstacle(with_pins([slot_at(11, 5, filling)])) == :unbookable_pin(:off_grid(665))
+  expect find_obstacle(with_pins([slot_at(11, 0, 2)])) == :unbookable_pin(:unknown_visit(660))
   expect find_obstacle(with_pins([slot_at(14, 0, filling)])) == :unbookable_pin(:closed(840))
   expect find_obstacle(with_pins([slot_at(11, 0, checkup), slot_at(11, 0, each(checkup, filling))]))
     == :pins_collide(660)
@@ -39,4 +40,18 @@ test "a day that has a valid template is never refused" (sketch: Sketch) {
   expect rules.find_breach(day, template) is none
   expect find_obstacle(day) is none
   expect rules.find_breach(day, first_template(day, unpinned_visits(day))) is none
+}
+
+test "a day of any size is laid out, until it has more visits than starts" (seed: u32) {
+  var day = large_day(seed).0
+  room = grid_times(day.hours).size
+  spare = room - day.visits.sum(visit_type => visit_type.count)
+  for extra in [0, spare] {
+    day.visits[0].count += extra
+    expect find_obstacle(day) is none
+    expect rules.find_breach(day, first_template(day, unpinned_visits(day))) is none
+  }
+
+  day.visits[0].count += 1
+  expect find_obstacle(day) == :too_many_visits(room + 1, room)
 }

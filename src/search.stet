@@ -3,7 +3,7 @@ import parallel
 import random
 import ./day { Day, Slot, Time }
 import ./forecast { Cost, expected_cost }
-import ./layout { Placement }
+import ./layout { Placement, can_be_booked }
 import ./moves { Move }
 import ./rules { is_valid }
 
@@ -72,6 +72,7 @@ table attempt_count(slot_count: Int) -> Int {
 
 // The seed is the attempt's number, so the same day always gets the same template.
 fn attempt(day: Day, number: Int) -> List<Slot> {
+  proved require can_be_booked(day)
   claim is_valid(day, result)
 
   var order = layout.unpinned_visits(day), rng = random.new(u64(number))
@@ -80,6 +81,7 @@ fn attempt(day: Day, number: Int) -> List<Slot> {
 }
 
 fn best_attempt(day: Day) -> List<Slot> {
+  proved require can_be_booked(day)
   claim is_valid(day, result)
 
   count = attempt_count(layout.unpinned_visits(day).size)
@@ -87,9 +89,10 @@ fn best_attempt(day: Day) -> List<Slot> {
   found.min_by(slots => expected_cost(day, slots)) else panic("there's at least one attempt")
 }
 
-// Returns the cheapest template found. The day has to have no obstacle. An invalid starting
-// template is left out, and a valid one is only given up for a real gain.
+// Returns the cheapest template found. An invalid starting template is left out, and a valid one is
+// only given up for a real gain.
 pub fn plan(day: Day, starting: List<Slot>?) -> List<Slot> {
+  proved require can_be_booked(day)
   claim is_valid(day, result)
   claim if starting is some(given) and is_valid(day, given) {
     expected_cost(day, result) <= expected_cost(day, given)
