@@ -16,6 +16,15 @@ fn is_gain(before: Cost, after: Cost) -> Bool {
   after < before and before - after > least_gain * before
 }
 
+// The number of floats from 0 up to this cost. It can't fall forever, so the search ends.
+spec fn rank(cost: Cost) -> Int { Int(cost.abs().bits()) }
+
+proof fn lower_cost_has_lower_rank(lower: Cost, higher: Cost) {
+  about rank(lower), rank(higher)
+  claim if lower < higher { rank(lower) < rank(higher) }
+  claim if lower == higher { rank(lower) == rank(higher) }
+}
+
 // The best template so far. `placements` are its unpinned slots.
 type Best { slots: List<Slot>, placements: List<Placement>, cost: Cost }
 
@@ -26,7 +35,8 @@ spec fn Best.is_sound(self, day: Day) -> Bool {
 // Makes the move if it leads to a valid template that's cheaper, and returns whether it did.
 fn Best.try_move(edit self, day: Day, times: [Time], move: Move) -> Bool {
   proved require @is_sound(day)
-  claim @is_sound(day) and @cost <= old @cost
+  claim @is_sound(day)
+  claim if result { @cost < old @cost } else { identical(self, old self) }
 
   placements = move.applied_to(@placements, times.size) else return false
   slots = layout.to_slots(day, times, placements)
@@ -41,6 +51,8 @@ pub fn improve(day: Day, start: [Slot]) -> List<Slot> {
   proved require is_valid(day, start)
   claim is_valid(day, result)
   claim expected_cost(day, result) <= expected_cost(day, start)
+  claim result == start or expected_cost(day, result) < expected_cost(day, start)
+  claim terminates
 
   times = layout.free_times(day)
   var best = Best {
@@ -49,15 +61,28 @@ pub fn improve(day: Day, start: [Slot]) -> List<Slot> {
     cost: expected_cost(day, start),
   }
 
+  spec first_cost = best.cost
   all_moves =
     moves.shifts(best.placements.size) + moves.rearrangements(best.placements.size, times.size)
   loop {
+    invariant best.is_sound(day) and best.cost <= first_cost
+    invariant best.slots == start or best.cost < first_cost
+    decreases rank(best.cost)
+
     before = best.cost
     for move in all_moves {
-      while best.try_move(day, times, move) {}
+      invariant best.is_sound(day) and best.cost <= before
+      invariant best.slots == start or best.cost < first_cost
+
+      while best.try_move(day, times, move) {
+        invariant best.is_sound(day) and best.cost <= before
+        invariant best.slots == start or best.cost < first_cost
+        decreases rank(best.cost)
+      }
     }
 
     if best.cost == before { return best.slots }
+    proof lower_cost_has_lower_rank(best.cost, before)
   }
 }
 
@@ -74,6 +99,7 @@ table attempt_count(slot_count: Int) -> Int {
 fn attempt(day: Day, number: Int) -> List<Slot> {
   proved require can_be_booked(day)
   claim is_valid(day, result)
+  claim terminates
 
   var order = layout.unpinned_visits(day), rng = random.new(u64(number))
   rng.shuffle(edit order)
@@ -96,6 +122,11 @@ pub fn plan(day: Day, starting: List<Slot>?) -> List<Slot> {
   claim is_valid(day, result)
   claim if starting is some(given) and is_valid(day, given) {
     expected_cost(day, result) <= expected_cost(day, given)
+  }
+
+  // Nobody is moved for nothing.
+  claim if starting is some(given) and is_valid(day, given) {
+    result == given or expected_cost(day, result) < expected_cost(day, given)
   }
 
   fresh = best_attempt(day)

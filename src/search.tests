@@ -1,6 +1,6 @@
 import ./day { Bar, Costs, VisitType }
 import ./day_file
-import ./samples { Sketch, checkup, filling, short_day, slot_at }
+import ./samples { Sketch, checkup, filling, large_day, short_day, slot_at }
 
 // Two checkups of 20 or 40 minutes, and nothing else.
 fn two_checkups(waiting: F64, idle: F64) -> Day {
@@ -101,6 +101,12 @@ test "on a day of a real size, no shift, swap or other time helps" {
   expect_no_shift_helps(day, slots)
   expect_no_swap_helps(day, slots)
   expect_no_other_time_helps(day, slots)
+}
+
+test "a search on a day of any hours ends with a valid template" (seed: u32) {
+  (day, start) = large_day(seed, most: 9)
+  expect rules.find_breach(day, improve(day, start)) is none
+  expect rules.find_breach(day, attempt(day, 0)) is none
 }
 
 test "moving one slot by a grid step doesn't help" (sketch: Sketch) {
