@@ -65,9 +65,10 @@ fn cut_word(text: Str) -> (Str, Str) {
   (word, text.trim_start().trim_prefix(word).trim())
 }
 
+fn is_same_name(a: Str, b: Str) -> Bool { unicode.name_key(a) == unicode.name_key(b) }
+
 fn Draft.find_visit(self, name: Str) -> Size? {
-  key = unicode.name_key(name)
-  @visits.find_where(visit => unicode.name_key(visit.name) == key)
+  @visits.find_where(visit => is_same_name(visit.name, name))
 }
 
 fn Draft.add_visit(edit self, line: Int, name: Str) {
@@ -106,6 +107,9 @@ fn read_slot(line: Int, text: Str) -> SlotDraft {
 }
 
 fn Draft.add_line(edit self, line: Int, keyword: Keyword, text: Str) {
+  claim if succeeds and keyword is not :pin { @pins == old @pins }
+  claim if succeeds and keyword is :pin { @pins == old @pins + [read_slot(line, text)] }
+
   match keyword {
     :hours => set_once(edit @open, values.span(text))
     :lunch => set_once(edit @lunch, values.span(text))
@@ -143,6 +147,8 @@ fn Draft.finish_costs(self) -> Costs {
 }
 
 fn VisitDraft.finish(self) -> VisitType {
+  claim if succeeds { result.name == @name and @count == result.count }
+
   count = @count else fail Mistake { line: @line, message: "\"{@name}\" has no count" }
   seen = @weights.entry_list().filter(entry => entry.value > 0.0)
   if seen.is_empty() {
@@ -156,6 +162,12 @@ fn VisitDraft.finish(self) -> VisitType {
 }
 
 fn Draft.finish_slot(self, slot: SlotDraft) -> Slot {
+  claim if succeeds {
+    result.start == slot.start
+      and result.visit < @visits.size
+      and is_same_name(@visits[result.visit].name, slot.name)
+  }
+
   visit = @find_visit(slot.name)
     else fail Mistake { line: slot.line, message: "there's no visit type \"{slot.name}\"" }
   Slot { start: slot.start, visit }
@@ -170,19 +182,64 @@ fn Draft.finish_starting(self, pins: [Slot]) -> List<Slot>? {
 }
 
 fn Draft.finish(self) -> DayFile {
+  claim if succeeds {
+    every pin in @pins { has_pin(result.day, pin.start, pin.name) }
+  }
+
   hours = @finish_hours()
   costs = @finish_costs()
   if @visits.is_empty() { fail missing(:visit) }
   visits = @visits.map(visit => visit.finish())
   pins = @pins.map(pin => @finish_slot(pin))
+  prove every at in 0..visits.size { visits[at].name == @visits[at].name }
+  prove every at in 0..pins.size {
+    pins[at].start == @pins[at].start
+      and pins[at].visit < visits.size
+      and is_same_name(visits[pins[at].visit].name, @pins[at].name)
+  }
+
   DayFile { day: Day { hours, costs, visits, pins }, starting: @finish_starting(pins) }
 }
 
-pub fn parse(text: Str) -> DayFile {
+// Returns a line's keyword and its value, without any comment.
+fn cut_line(line: Str) -> (Str, Str) { cut_word(unicode.trim(line.cut('#').0)) }
+
+// Returns the time and the name on a pin line, and none for any other line.
+fn pin_on(line: Str) -> (Time, Str)? {
+  (word, rest) = cut_line(line)
+  if not "pin".equals_no_case_ascii(word) { return none }
+  (time, name) = cut_word(rest)
+  (values.time(time) catch _ { return none }, name)
+}
+
+spec fn has_pin(day: Day, start: Int, name: Str) -> Bool {
+  any pin in day.pins {
+    pin.start == start
+      and pin.visit < day.visits.size
+      and is_same_name(day.visits[pin.visit].name, name)
+  }
+}
+
+pub fn parse(text: Str) -> DayFile { parse_lines(text.trim_prefix("\u{FEFF}").lines()) }
+
+fn parse_lines(lines: [Str]) -> DayFile {
+  // No pin is lost between the file and the day, where the proofs about templates begin.
+  claim if succeeds {
+    every line in lines {
+      if pin_on(line) is some((start, name)) { has_pin(result.day, start, name) }
+    }
+  }
+
   var draft = Draft {}
-  for index, whole_line in text.trim_prefix("\u{FEFF}").lines() {
+  for index, whole_line in lines {
+    invariant every done in lines[..index] {
+      if pin_on(done) is some((start, name)) {
+        any pin in draft.pins { pin.start == start and pin.name == name }
+      }
+    }
+
     line = index + 1
-    (word, rest) = cut_word(unicode.trim(whole_line.cut('#').0))
+    (word, rest) = cut_line(whole_line)
     if word.is_empty() { continue }
 
     keyword = Keyword.all.first_where(known => known.word.equals_no_case_ascii(word)) else {
