@@ -280,6 +280,27 @@ test "every printed figure agrees with the model on days of a real size" (seed: 
   with_tool(() => expect_true_figures(day, template, slots => model.play_merged(day, slots)))
 }
 
+test "the largest and smallest values that a file allows are planned" with scenarios {
+  cost = each("0", "1000000000000")
+  no_show = each("0%", "100%")
+  lengths = each("1:1", "1440:1", "10:1000000000000 1440:0.{"0".repeat(320)}1")
+  input = """
+    hours 00:00-24:00
+    grid 240
+    waiting-cost {cost}
+    idle-cost {cost}
+    visit long
+    count 3
+    no-show {no_show}
+    lengths {lengths}
+    """
+  with_tool(() => {
+    outcome = run_command("-", input: input)
+    expect outcome.exit_code == 0 and outcome.stderr == ""
+    expect outcome.stdout.lines().count(line => line.contains("  long  ")) == 3
+  })
+}
+
 // Changes one byte of a valid file, or truncates the file there.
 test "a damaged file is planned or refused, with no crash" (position: u16, new_byte: u8?)
     with scenarios {

@@ -39,3 +39,26 @@ awk '$2 ~ /^type/ { print "slot", $1, $2 }' out | cat usual - | "$PROGRAM" - > a
 grep -q 'Starting template' again || fail "the result wasn't accepted as a starting template"
 grep '^[0-9]' out > before
 grep '^[0-9]' again | diff before -
+
+# A day with a visit for every start gets its template, and with one more it's refused. The pins are
+# at the first start and the last.
+write_full_day() {
+  printf 'hours 00:00-24:00\nlunch 12:00-13:00\ngrid 20\nwaiting-cost 1\nidle-cost 2\n'
+  printf 'visit short\ncount %s\nno-show 10%%\nlengths 10:1 20:2\n' "$1"
+  printf 'visit long\ncount 9\nlengths 20:1 40:1\npin 23:40 long\npin 00:00 long\n'
+}
+
+write_full_day 60 | "$PROGRAM" - > out
+[ "$(grep -c '^[0-9:]*  short' out)" = 60 ] || fail "expected 60 short visits"
+[ "$(grep -c '^[0-9:]*  long' out)" = 9 ] || fail "expected 9 long visits"
+[ "$(grep -cE '^(00:00|23:40)  long \(pinned\)' out)" = 2 ] || fail "a pin moved"
+
+code=0
+write_full_day 61 | "$PROGRAM" - > out 2>&1 || code=$?
+[ "$code" = 1 ] || fail "expected exit code 1, and not $code"
+echo "spacing: the counts add up to 70, but the grid has room for 69" | diff - out
+
+# README.md shows what the example really prints.
+project=$(dirname "$0")/..
+"$PROGRAM" "$project/examples/tuesday.txt" > out
+sed -n '/^Start  Visit/,/^Waits and other/p' "$project/README.md" | diff - out
