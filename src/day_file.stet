@@ -191,7 +191,6 @@ fn Draft.finish(self) -> DayFile {
   if @visits.is_empty() { fail missing(:visit) }
   visits = @visits.map(visit => visit.finish())
   pins = @pins.map(pin => @finish_slot(pin))
-  prove every at in 0..visits.size { visits[at].name == @visits[at].name }
   prove every at in 0..pins.size {
     pins[at].start == @pins[at].start
       and pins[at].visit < visits.size

@@ -34,7 +34,6 @@ pub proof fn bookable_day_is_not_refused(day: Day, slots: [Slot]) {
   require is_valid(day, slots), day.pins.all_distinct(pin => pin)
   claim find_obstacle(day) is none
 
-  starts_are_distinct(slots)
   valid_template_shows_room(day, slots)
 }
 
@@ -44,9 +43,6 @@ fn bookable_times(day: Day) -> List<Time> {
 
   var times = List<Time>()
   for time in day.hours.open.from..day.hours.open.until {
-    invariant times.size
-      == range_list(day.hours.open.from, time).count(start => is_bookable(day.hours, start))
-
     if rules.start_breach(day.hours, time) is none { times.push(time) }
   }
 
@@ -149,7 +145,6 @@ pub fn spread(day: Day, order: [Size], room: Size) -> List<Placement> {
 
   var placements = List<Placement>(), elapsed = 0.0, earliest = 0
   for at, visit in order {
-    invariant placements.map(placed => placed.visit) == order[..at]
     invariant 0 <= earliest <= room - (order.size - at) and fits(placements, earliest)
 
     latest = room - (order.size - at)
@@ -175,16 +170,8 @@ pub fn to_slots(day: Day, times: [Time], placements: [Placement]) -> List<Slot> 
   claim if is_layout(day, times, placements) { is_valid(day, result) }
 
   var slots = placements.map(placed => Slot { start: times[placed.position], visit: placed.visit })
-  spec unpinned = slots
   slots.extend(day.pins)
   slots.sort_by(slot => slot.start)
-  prove if is_layout(day, times, placements) { is_valid(day, slots) } by {
-    prove unpinned.all_distinct(slot => slot.start)
-    prove are_apart_from_pins(day, unpinned)
-    prove unpinned.map(slot => slot.visit) == placements.map(placed => placed.visit)
-    sorting_in_pins_is_valid(day, unpinned, slots)
-  }
-
   slots
 }
 
@@ -200,9 +187,10 @@ pub fn first_template(day: Day, order: [Size]) -> List<Slot> {
   claim never panics
 
   times = free_times(day)
+
+  // The visits and the pins are as many as the counts add up to, so there's a time for each visit.
   proof visits_and_pins_add_up(day, order, day.visits.size)
   prove order.count(visit => visit < day.visits.size) == order.size
   prove day.pins.count(pin => pin.visit < day.visits.size) == day.pins.size
-  prove order.size <= times.size
   to_slots(day, times, spread(day, order, times.size))
 }

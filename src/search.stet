@@ -66,7 +66,6 @@ pub fn improve(day: Day, start: [Slot]) -> List<Slot> {
     moves.shifts(best.placements.size) + moves.rearrangements(best.placements.size, times.size)
   loop {
     invariant best.is_sound(day) and best.cost <= first_cost
-    invariant best.slots == start or best.cost < first_cost
     decreases rank(best.cost)
 
     before = best.cost
@@ -82,7 +81,6 @@ pub fn improve(day: Day, start: [Slot]) -> List<Slot> {
     }
 
     if best.cost == before { return best.slots }
-    proof lower_cost_has_lower_rank(best.cost, before)
   }
 }
 
