@@ -127,6 +127,12 @@ pub fn plan(day: Day, starting: List<Slot>?) -> List<Slot> {
     result == given or expected_cost(day, result) < expected_cost(day, given)
   }
 
+  // A poor starting template doesn't hold the search back, and a good one is improved on.
+  claim not is_gain(expected_cost(day, result), expected_cost(day, best_attempt(day)))
+  claim if starting is some(given) and is_valid(day, given) {
+    expected_cost(day, result) <= expected_cost(day, improve(day, given))
+  }
+
   fresh = best_attempt(day)
   if starting is some(given) and rules.find_breach(day, given) is none {
     improved = improve(day, given)
