@@ -42,6 +42,12 @@ test "a pin or a starting slot can be at any minute of the day" {
   expect parse(file_text(day, [])).day == day
 }
 
+test "a length is kept however rare it is, and however small the shares are" {
+  lengths = parse(short_file.replace("20:7 40:7", "20:0.001 40:0.000000001")).day.visits[0].lengths
+  expect lengths.map(bar => Int(bar.minutes)) == [20, 40]
+  expect (lengths[1].chance * 1_000_001.0 - 1.0).abs() < 1.0e-12
+}
+
 test "comments, blank lines, tabs, capitals and a Windows editor's marks are allowed" {
   text = short_file.replace("grid 10", "\n# A note\n\tGrid\t10  # minutes").replace("\n", "\r\n")
   expect parse("\u{FEFF}{text}").day == short_day()

@@ -1,3 +1,4 @@
+import ./day { Bar }
 import ./model { Figures }
 import ./samples { Sketch, checkup, filling, large_day, short_day, slot_at }
 
@@ -31,6 +32,14 @@ test "a long morning takes all of lunch, and delays the afternoon" {
 test "ending exactly at closing time isn't late" {
   expect forecast(short_day(), [slot_at(13, 20, checkup)]).late_chance == 0.0
   expect forecast(short_day(), [slot_at(13, 30, checkup)]).late_chance == 0.5
+}
+
+test "every minute of a visit counts, however long it is" {
+  var day = short_day()
+  for minutes in 1..=24 * 60 {
+    day.visits[checkup].lengths = [Bar { minutes, chance: 1.0 }]
+    expect forecast(day, [slot_at(13, 50, checkup)]).totals.after_close == F64(max(minutes - 10, 0))
+  }
 }
 
 test "a day with no slots costs nothing" { expect expected_cost(short_day(), []) == 0.0 }

@@ -170,6 +170,14 @@ test "the printed template keeps every rule" (sketch: Sketch) with scenarios {
       )
     }
 
+    expect rows.count(row => row.contains("(pinned)")) == day.pins.size
+
+    // Lunch has a row of its own, between the morning's and the afternoon's.
+    timed = lines.filter(line => line.get(2) == ':')
+    expect timed.is_sorted()
+    expect timed.first_where(line => line.contains("lunch")).map(line => Text(line))
+      == day.hours.lunch.map(lunch => "{clock(lunch.from)}  -- lunch --")
+
     var starts = List<Text>()
     for time in day.hours.open.from..day.hours.open.until by day.hours.grid {
       if day.hours.lunch is some(lunch) and lunch.from <= time < lunch.until { continue }

@@ -110,3 +110,6 @@ pub fn template_text(day: Day, slots: [Slot], starting: List<Slot>?) -> Text {
 
 expect [0.0, 0.0002, 0.375, 0.9998, 1.0].map(chance => percent_text(chance))
   == ["0.0%", "<0.1%", "37.5%", ">99.9%", "100.0%"]
+
+expect [0.00099, 0.001, 0.999, 0.99901].map(chance => percent_text(chance))
+  == ["<0.1%", "0.1%", "99.9%", ">99.9%"]
