@@ -44,7 +44,8 @@ test "every minute of a visit counts, however long it is" {
 
 test "a day with no slots costs nothing" { expect expected_cost(short_day(), []) == 0.0 }
 
-fn is_near(a: F64, b: F64) -> Bool { (a - b).abs() < 1.0e-8 }
+// The models add in another order, so past 10,000 the figures agree to twelve digits.
+fn is_near(a: F64, b: F64) -> Bool { (a - b).abs() < max(1.0e-8, 1.0e-12 * b.abs()) }
 
 fn expect_agreement(day: Day, slots: [Slot], figures: Figures) {
   outlook = forecast(day, slots)
@@ -75,5 +76,10 @@ test "the forecast agrees with the merged model on small days" (sketch: Sketch) 
 
 test "the forecast agrees with the merged model on days of a real size" (seed: u32) {
   (day, slots) = large_day(seed, most: 30)
+  expect_agreement(day, slots, model.play_merged(day, slots))
+}
+
+test "the forecast agrees with the merged model on a day that costs over 100,000" {
+  (day, slots) = large_day(85686, most: 30)
   expect_agreement(day, slots, model.play_merged(day, slots))
 }
