@@ -78,17 +78,38 @@ takes a minute or so, and hundreds aren't practical.
 - It has exactly the requested number of each visit type.
 - Every start is on the grid, within the hours and not during lunch, and no two are the same.
 - Every pin is in it, with its time and its visit type.
-- Its expected cost, as the program works that out, is no higher than a valid starting template's.
+- Its expected cost is no higher than a valid starting template's.
 
-The search only accepts a move after checking these rules, and that check is proved to accept just
-the valid templates. The first layout of a day is checked on every call, and the program would stop
-if it were invalid.
+**Also proved:**
+
+- Every `pin` line of a file that's accepted becomes a pin of the day, with its time and visit type.
+  Cutting the file into lines and words, reading a time and matching a name are only tested.
+- The check for a day that can't be booked passes every day that has a valid template, unless a pin
+  is given twice. Every day that it passes gets a valid first layout, and making that can't crash.
+- A valid starting template comes back unchanged unless the result costs less. The result is at
+  least as cheap as searching from that template, and, to within a billionth, as planning without
+  it.
+- Each run of the search ends, though the proof doesn't say how soon.
+
+In these proofs, the expected cost is whatever the program works it out to be. They don't say that
+it's right, or that the search finds a cheap template.
+
+**Checked at run time:** the search only accepts a move after checking the rules above, and that
+check is proved to accept just the valid templates. A move that fails it is skipped.
 
 **Only tested:**
 
-- The waits, the cost and the chance of finishing late. They're compared with playing out every
-  outcome of small generated days, minute by minute.
-- Reading the file, and printing the template.
-- That a day which can be booked always gets a template, and that the search ends.
-- That moving one slot, or swapping two, doesn't improve the result. The search is local, so a
-  cheaper template may exist. On a few tiny days, it's compared with trying every template.
+- The waits, the cost and the chance of finishing late, both as worked out and as printed. They're
+  compared with playing out every outcome of small generated days, minute by minute, and with a
+  second model on days of up to 30 slots (24 for the printed page).
+- The rest of reading the file. Generated days of any hours, with up to 1,440 slots and pins, have
+  to read back as they were written.
+- Printing the template, and the reasons that are given for a refusal.
+- That the search, the forecast and the report don't crash. So that a day which can be booked gets
+  its template is proved as far as the first layout, and tested from there, on up to 69 slots.
+- That the same file gives the same template.
+- That moving one slot, shifting a run of them by one start, or swapping two, doesn't improve the
+  result. That's tried on small generated days, and on one of 21 slots.
+- How cheap the result is. The search is local, so a cheaper template may exist. On a few tiny days,
+  it's compared with trying every template. On the eight days in [test/days](test/days), of 12 to 52
+  slots, it has to come within 1% of the cheapest template known, and within 0.3% on average.

@@ -1,10 +1,10 @@
 #!/bin/sh
 # Holds the search to its quality on days of a real size. Each file in days/ ends with the cheapest
-# template known for it, from long annealing runs and from variants of this search. The program plans
-# the day without that template, and has to come close to its cost.
+# template known for it, from long annealing runs and from variants of this search. The program
+# plans the day without that template, and has to come close to its cost.
 set -eu
 
-# Prints one of the costs in the report on standard input: 1 for the plan's, 2 for the starting one's.
+# Prints a cost from the report on standard input: 1 for the plan's, 2 for the starting template's.
 cost() { awk -v column="$1" '/^Expected cost/ { print $(2 + column) }'; }
 
 for day in "$(dirname "$0")"/days/*.txt; do
