@@ -53,6 +53,10 @@ test "comments, blank lines, tabs, capitals and a Windows editor's marks are all
   expect parse("\u{FEFF}{text}").day == short_day()
 }
 
+test "a comment ends at a bare carriage return, so the pin after it is kept" {
+  expect parse("{short_file}\n# Mrs Lee\rpin 13:00 filling").day.pins == [slot_at(13, 0, filling)]
+}
+
 test "a pin names its visit type in any case, before or after it's described" {
   text = "pin 13:00 deep FILLING\n" + short_file.replace("filling", "Deep filling")
   expect parse(text).day.pins == [slot_at(13, 0, filling)]
