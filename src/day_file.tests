@@ -1,3 +1,4 @@
+import random
 import ./samples { checkup, file_text, filling, large_day, short_day, slot_at }
 
 const short_file = """
@@ -28,6 +29,33 @@ test "a day of any size reads back as it was written" (seed: u32) {
   if not template.is_empty() {
     expect parse(file_text(day, template.reversed())) == DayFile { day, starting: template }
   }
+}
+
+// Unicode's line breaks. Text that was pasted from other programs can have a mix of them.
+const line_ends: List<Text> = [
+  "\n",
+  "\r\n",
+  "\r",
+  "\u{B}",
+  "\u{C}",
+  "\u{85}",
+  "\u{2028}",
+  "\u{2029}",
+]
+
+test "every line counts, however it ends" (seed: u32) {
+  (day, template) = large_day(seed, most: 20)
+  lines = file_text(day, template).lines().map(line => Text(line))
+  var rng = random.new(seed), text = ""
+  for line in lines {
+    text.add(line)
+    if rng.chance(0.5) { text.add(" # A note") }
+    text.add(line_ends[rng.below(line_ends.size)])
+  }
+
+  expect parse(text).day == day
+  expect (parse(text).starting else []) == template
+  expect mistake_in("{text}mistake").0 == lines.size + 1
 }
 
 test "a pin or a starting slot can be at any minute of the day" {
@@ -76,10 +104,14 @@ test "lunch and the cost of overtime may be left out" {
   expect parse(text.replace("idle-cost 2", "idle-cost 0")).day.costs.overtime == 1.5
 }
 
-// Returns the mistake that's found after an edit to the short file, with its line or else 0.
-fn mistake_after(before: Str, after: Str) -> (Int, Text) {
-  _ = parse(short_file.replace(before, after)) catch e { return (e.line else 0, e.message) }
+// Returns the file's mistake, with its line or else 0.
+fn mistake_in(text: Str) -> (Int, Text) {
+  _ = parse(text) catch e { return (e.line else 0, e.message) }
   panic("the file has a mistake")
+}
+
+fn mistake_after(before: Str, after: Str) -> (Int, Text) {
+  mistake_in(short_file.replace(before, after))
 }
 
 test "a mistake on a line is reported with that line" {
