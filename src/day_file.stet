@@ -219,9 +219,19 @@ spec fn has_pin(day: Day, start: Int, name: Str) -> Bool {
   }
 }
 
-pub fn parse(text: Str) -> DayFile { parse_lines(text.trim_prefix("\u{FEFF}").lines()) }
+// Unicode's other line breaks, with CR LF first so that it counts as one.
+const line_breaks: List<Text> = ["\r\n", "\r", "\u{B}", "\u{C}", "\u{85}", "\u{2028}", "\u{2029}"]
 
-fn parse_lines(lines: [Str]) -> DayFile {
+// Cuts the text wherever an editor may show a new line, or a comment could hide the line after it.
+fn plain_lines(text: Str) -> List<Text> {
+  var plain = Text(text)
+  for line_break in line_breaks { plain = plain.replace(line_break, "\n") }
+  plain.lines().map(line => Text(line))
+}
+
+pub fn parse(text: Str) -> DayFile { parse_lines(plain_lines(text)) }
+
+fn parse_lines(lines: [Text]) -> DayFile {
   // No pin is lost between the file and the day, where the proofs about templates begin.
   claim if succeeds {
     every line in lines {
