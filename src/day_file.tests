@@ -85,6 +85,11 @@ test "a comment ends at a bare carriage return, so the pin after it is kept" {
   expect parse("{short_file}\n# Mrs Lee\rpin 13:00 filling").day.pins == [slot_at(13, 0, filling)]
 }
 
+test "a pin finds its visit type, though one has a no-break space in the name" {
+  text = short_file.replace("filling", "deep\u{A0}filling") + "\npin 13:00 deep filling"
+  expect parse(text).day.pins == [slot_at(13, 0, filling)]
+}
+
 test "a pin names its visit type in any case, before or after it's described" {
   text = "pin 13:00 deep FILLING\n" + short_file.replace("filling", "Deep filling")
   expect parse(text).day.pins == [slot_at(13, 0, filling)]
