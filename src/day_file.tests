@@ -58,6 +58,21 @@ test "every line counts, however it ends" (seed: u32) {
   expect mistake_in("{text}mistake").0 == lines.size + 1
 }
 
+// Tabs, and the plain, no-break, thin, narrow and ideographic spaces.
+const spaces: List<Text> = [" ", "\t", "\u{A0}", "\u{2009}", "\u{202F}", "\u{3000}"]
+
+test "a day reads the same, whatever spaces are between its words" (seed: u32) {
+  (day, template) = large_day(seed, most: 20)
+  var rng = random.new(seed), text = ""
+  for piece in file_text(day, template).replace("\n", " \n ").split(' ') {
+    text.add(piece)
+    for _ in 0..rng.between(1, 3) { text.add(spaces[rng.below(spaces.size)]) }
+  }
+
+  expect parse(text).day == day
+  expect (parse(text).starting else []) == template
+}
+
 test "a pin or a starting slot can be at any minute of the day" {
   var day = short_day()
   day.hours = Hours { open: Span { from: 0, until: 24 * 60 }, lunch: none, grid: 1 }
