@@ -45,6 +45,7 @@ The spec is a brief, so these were decided here. Each would change the templates
 - A slot's wait assumes that its patient comes. The day's total counts only those who do.
 - Keywords and visit names match in any case. A setting, a visit type, a length or a pin that's
   given twice is a mistake, and so is a `slot` line that names an unknown visit type.
-- A line, and so a comment, ends at any kind of line break, including a bare carriage return.
+- A line, and so a comment, ends at any kind of line break, including a bare carriage return. Any
+  run of spaces, tabs or no-break spaces counts as one space, even in a name.
 - Lengths are whole minutes from 1 to 1440. Costs and histogram counts run from 0 to a trillion.
 - A chance that's nearly 0% or 100% prints as <0.1% or >99.9%.

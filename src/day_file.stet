@@ -59,10 +59,10 @@ fn set_once<T: Plain>(edit setting: T?, value: T) {
   setting = value
 }
 
-// Returns the first word, and the rest of the text.
+// Returns the first word, and the rest of the text. Words have one plain space between them.
 fn cut_word(text: Str) -> (Str, Str) {
-  word = text.words().first() else ""
-  (word, text.trim_start().trim_prefix(word).trim())
+  (word, rest) = text.cut(' ')
+  (word, rest else "")
 }
 
 fn is_same_name(a: Str, b: Str) -> Bool { unicode.name_key(a) == unicode.name_key(b) }
@@ -201,7 +201,7 @@ fn Draft.finish(self) -> DayFile {
 }
 
 // Returns a line's keyword and its value, without any comment.
-fn cut_line(line: Str) -> (Str, Str) { cut_word(unicode.trim(line.cut('#').0)) }
+fn cut_line(line: Str) -> (Str, Str) { cut_word(line.cut('#').0.trim()) }
 
 // Returns the time and the name on a pin line, and none for any other line.
 fn pin_on(line: Str) -> (Time, Str)? {
@@ -223,10 +223,11 @@ spec fn has_pin(day: Day, start: Int, name: Str) -> Bool {
 const line_breaks: List<Text> = ["\r\n", "\r", "\u{B}", "\u{C}", "\u{85}", "\u{2028}", "\u{2029}"]
 
 // Cuts the text wherever an editor may show a new line, or a comment could hide the line after it.
+// Spaces all look alike, so any run of them becomes one plain space.
 fn plain_lines(text: Str) -> List<Text> {
   var plain = Text(text)
   for line_break in line_breaks { plain = plain.replace(line_break, "\n") }
-  plain.lines().map(line => Text(line))
+  plain.lines().map(line => unicode.words(line).join(" "))
 }
 
 pub fn parse(text: Str) -> DayFile { parse_lines(plain_lines(text)) }
