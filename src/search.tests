@@ -175,6 +175,28 @@ test "on these small days, the plan is as cheap as any template" {
   expect (expected_cost(day, plan(day, none)) - lowest).abs() < 1.0e-9
 }
 
+// From 08:00 to 17:00 with an hour for lunch, and nothing but cleanings of about 40 minutes.
+fn hygiene_day(count: Size, grid: Int, waiting: Int, idle: Int, overtime: Int) -> Day {
+  day_file.parse("""
+    hours 08:00-17:00
+    lunch 12:00-13:00
+    grid {grid}
+    waiting-cost {waiting}
+    idle-cost {idle}
+    overtime-cost {overtime}
+    visit cleaning
+    count {count}
+    no-show 5%
+    lengths 30:2 35:6 40:12 45:9 50:4 60:2
+    """).day
+}
+
+// Five before lunch and three after it cost 140.80. The best with six before lunch costs 170.61.
+test "a day of one visit type isn't crowded into the morning" {
+  day = hygiene_day(8, grid: 10, waiting: 3, idle: 2, overtime: 2)
+  expect expected_cost(day, plan(day, none)) < 140.81
+}
+
 test "a plan that's given back as the starting template is kept" (sketch: Sketch) {
   (day, start) = sketch.day_and_template()
   slots = plan(day, start)
