@@ -197,6 +197,32 @@ test "a day of one visit type isn't crowded into the morning" {
   expect expected_cost(day, plan(day, none)) < 140.81
 }
 
+// Lunch and a pin cut the day into parts, and it's hard for a search to carry a visit between
+// parts.
+test "a plan is within 1% of the best way to share the visits among the parts of the day" {
+  (waiting, idle, overtime) = each((1, 1, 4), (3, 2, 2), (1, 2, 8), (3, 1, 4))
+  var day = hygiene_day(each(7..=10), grid: each(10, 15), waiting, idle, overtime)
+  day.pins = each([], [slot_at(10, 0, 0)], [slot_at(15, 0, 0)])
+  cost = expected_cost(day, plan(day, none))
+
+  times = samples.grid_times(day.hours).filter(time => not day.pins.any(pin => pin.start == time))
+  second = times.count(time => time < 12 * 60 and day.pins.all(pin => time < pin.start))
+  third = times.count(time => time < 12 * 60 or day.pins.any(pin => time < pin.start))
+  count = day.visits[0].count - day.pins.size
+  for in_first in 0..=count {
+    for in_second in 0..=min(count - in_first, third - second) {
+      starts = times[..second].first_items(in_first)
+        + times[second..third].first_items(in_second)
+        + times[third..].first_items(count - in_first - in_second)
+      if starts.size < count { continue }
+
+      given =
+        (starts.map(start => Slot { start, visit: 0 }) + day.pins).sorted_by(slot => slot.start)
+      expect cost <= 1.01 * expected_cost(day, improve(day, given))
+    }
+  }
+}
+
 test "a plan that's given back as the starting template is kept" (sketch: Sketch) {
   (day, start) = sketch.day_and_template()
   slots = plan(day, start)
