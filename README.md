@@ -112,4 +112,6 @@ check is proved to accept just the valid templates. A move that fails it is skip
   result. That's tried on small generated days, and on one of 21 slots.
 - How cheap the result is. The search is local, so a cheaper template may exist. On a few tiny days,
   it's compared with trying every template. On the eight days in [test/days](test/days), of 12 to 52
-  slots, it has to come within 1% of the cheapest template known, and within 0.3% on average.
+  slots, it has to come within 1% of the cheapest template known, and within 0.3% on average. On
+  96 days of one visit type, it has to come within 1% of searching from each way to share the visits
+  around lunch and a pin.

@@ -1,6 +1,7 @@
 // Lays the unpinned visits out over the times that are left for them.
 part proofs/layout
 
+import random { Rng }
 import ./day { Day, Hours, Slot, Time, VisitType }
 import ./rules { is_bookable, is_valid }
 
@@ -131,6 +132,25 @@ spec fn fits(placements: [Placement], room: Int) -> Bool {
   }
 }
 
+// Puts each visit at the position that's wanted for it, or as near as leaves room for the others.
+fn place_near(order: [Size], wanted: [F64], room: Size) -> List<Placement> {
+  require order.size <= room, wanted.size == order.size
+  claim result.map(placed => placed.visit) == order
+  claim fits(result, room)
+
+  var placements = List<Placement>(), earliest = 0
+  for at, visit in order {
+    invariant 0 <= earliest <= room - (order.size - at) and fits(placements, earliest)
+
+    latest = room - (order.size - at)
+    position = wanted[at].round().to_int_clamped(earliest, latest)
+    placements.push(Placement { position, visit })
+    earliest = position + 1
+  }
+
+  placements
+}
+
 // Books visits in this order at their average lengths, or closer if they wouldn't fit into the
 // `room` free times.
 pub fn spread(day: Day, order: [Size], room: Size) -> List<Placement> {
@@ -143,18 +163,13 @@ pub fn spread(day: Day, order: [Size], room: Size) -> List<Placement> {
   for visit in order { total += average_minutes(day.visits[visit]) }
   minutes_per_position = max(F64(day.hours.grid), total / F64(max(room, 1)))
 
-  var placements = List<Placement>(), elapsed = 0.0, earliest = 0
-  for at, visit in order {
-    invariant 0 <= earliest <= room - (order.size - at) and fits(placements, earliest)
-
-    latest = room - (order.size - at)
-    position = (elapsed / minutes_per_position).round().to_int_clamped(earliest, latest)
-    placements.push(Placement { position, visit })
-    earliest = position + 1
+  var wanted = List<F64>(), elapsed = 0.0
+  for visit in order {
+    wanted.push(elapsed / minutes_per_position)
     elapsed += average_minutes(day.visits[visit])
   }
 
-  placements
+  place_near(order, wanted, room)
 }
 
 // Whether the placements put every unpinned visit at a free time of its own.
@@ -180,17 +195,35 @@ pub fn to_placements(times: [Time], slots: [Slot]) -> List<Placement> {
   slots.filter_map(slot => Placement { position: try times.find(slot.start), visit: slot.visit })
 }
 
+// Returns the free times, of which there's at least one for each of the unpinned visits.
+fn times_for(day: Day, order: [Size]) -> List<Time> {
+  proved require can_be_booked(day) and completes_pins(day, order)
+  claim are_free(day, result) and order.size <= result.size
+
+  // The visits and the pins are as many as the counts add up to, so there's a time for each visit.
+  proof visits_and_pins_add_up(day, order, day.visits.size)
+  prove order.count(visit => visit < day.visits.size) == order.size
+  prove day.pins.count(pin => pin.visit < day.visits.size) == day.pins.size
+  free_times(day)
+}
+
 // Returns a template with the unpinned visits in this order.
 pub fn first_template(day: Day, order: [Size]) -> List<Slot> {
   proved require can_be_booked(day) and completes_pins(day, order)
   claim is_valid(day, result)
   claim never panics
 
-  times = free_times(day)
-
-  // The visits and the pins are as many as the counts add up to, so there's a time for each visit.
-  proof visits_and_pins_add_up(day, order, day.visits.size)
-  prove order.count(visit => visit < day.visits.size) == order.size
-  prove day.pins.count(pin => pin.visit < day.visits.size) == day.pins.size
+  times = times_for(day, order)
   to_slots(day, times, spread(day, order, times.size))
+}
+
+// Returns a template with the unpinned visits in this order, at random times.
+pub fn scattered_template(day: Day, order: [Size], edit rng: Rng) -> List<Slot> {
+  proved require can_be_booked(day) and completes_pins(day, order)
+  claim is_valid(day, result)
+  claim never panics
+
+  times = times_for(day, order)
+  wanted = List.filled_by(order.size, _ => rng.float() * F64(times.size)).sorted_by(place => place)
+  to_slots(day, times, place_near(order, wanted, times.size))
 }

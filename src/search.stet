@@ -84,7 +84,7 @@ pub fn improve(day: Day, start: [Slot]) -> List<Slot> {
   }
 }
 
-// A search can get stuck where no single move helps, so it's run from several orders of the visits.
+// A search can get stuck where no single move helps, so it's run from several first layouts.
 // One run's work grows with about the fourth power of the slots, so a crowded day gets fewer.
 table attempt_count(slot_count: Int) -> Int {
   0..=24  => 64
@@ -94,14 +94,36 @@ table attempt_count(slot_count: Int) -> Int {
 }
 
 // The seed is the attempt's number, so the same day always gets the same template.
-fn attempt(day: Day, number: Int) -> List<Slot> {
+fn visit_order(day: Day, number: Size) -> List<Size> {
+  proved require can_be_booked(day)
+  claim layout.completes_pins(day, result)
+
+  var order = layout.unpinned_visits(day), rng = random.new(u64(number))
+  rng.shuffle(edit order)
+  order
+}
+
+// A day with few visit types has few orders. An attempt whose order was already tried would only
+// find the same template again, so it begins from random times.
+fn first_layout(day: Day, number: Size) -> List<Slot> {
+  proved require can_be_booked(day)
+  claim is_valid(day, result)
+  claim never panics
+
+  order = visit_order(day, number)
+  is_new = every earlier in 0..number { visit_order(day, earlier) != order }
+  if is_new { return layout.first_template(day, order) }
+
+  var rng = random.new(u64(number))
+  layout.scattered_template(day, order, edit rng)
+}
+
+fn attempt(day: Day, number: Size) -> List<Slot> {
   proved require can_be_booked(day)
   claim is_valid(day, result)
   claim terminates
 
-  var order = layout.unpinned_visits(day), rng = random.new(u64(number))
-  rng.shuffle(edit order)
-  improve(day, layout.first_template(day, order))
+  improve(day, first_layout(day, number))
 }
 
 fn best_attempt(day: Day) -> List<Slot> {
