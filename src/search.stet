@@ -11,7 +11,8 @@ import ./rules { is_valid }
 const least_gain = 1.0e-9
 
 fn is_gain(before: Cost, after: Cost) -> Bool {
-  claim if result { after < before }
+  // The limit is written out, so that this doesn't follow a slip in `least_gain`.
+  claim result == (after < before and before - after > 1.0e-9 * before)
 
   after < before and before - after > least_gain * before
 }
@@ -129,6 +130,9 @@ fn attempt(day: Day, number: Size) -> List<Slot> {
 fn best_attempt(day: Day) -> List<Slot> {
   proved require can_be_booked(day)
   claim is_valid(day, result)
+  claim every number in 0..attempt_count(layout.unpinned_visits(day).size) {
+    expected_cost(day, result) <= expected_cost(day, attempt(day, number))
+  }
 
   count = attempt_count(layout.unpinned_visits(day).size)
   found = parallel.filled_by(count, number => attempt(day, number))
@@ -150,6 +154,7 @@ pub fn plan(day: Day, starting: List<Slot>?) -> List<Slot> {
   }
 
   // A poor starting template doesn't hold the search back, and a good one is improved on.
+  claim if starting is none { result == best_attempt(day) }
   claim not is_gain(expected_cost(day, result), expected_cost(day, best_attempt(day)))
   claim if starting is some(given) and is_valid(day, given) {
     expected_cost(day, result) <= expected_cost(day, improve(day, given))
