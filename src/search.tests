@@ -109,6 +109,18 @@ test "a search on a day of any hours ends with a valid template" (seed: u32) {
   expect rules.find_breach(day, attempt(day, 0)) is none
 }
 
+// The search skips a move that breaks a rule, so a fault there would only show as a dearer plan.
+test "no move breaks a rule" (seed: u32) {
+  (day, start) = large_day(seed, most: 6)
+  times = layout.free_times(day)
+  placements = layout.to_placements(times, start)
+  expect layout.to_slots(day, times, placements) == start
+  for move in moves.shifts(placements.size) + moves.rearrangements(placements.size, times.size) {
+    moved = move.applied_to(placements, times.size) else continue
+    expect rules.find_breach(day, layout.to_slots(day, times, moved)) is none
+  }
+}
+
 test "moving one slot by a grid step doesn't help" (sketch: Sketch) {
   (day, start) = sketch.day_and_template()
   slots = improve(day, start)
