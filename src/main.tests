@@ -137,10 +137,7 @@ test "an invalid starting template is left out with a warning" with scenarios {
   (slots, reason) = each(
     ("slot 11:00 checkup", "counting pins, it has 1 of \"checkup\", whose count is 2"),
     ("slot 11:00 checkup\nslot 12:50 checkup", "12:50 is during lunch"),
-    (
-      "slot 11:00 checkup\nslot 13:00 checkup",
-      "the slot at 13:00 isn't later than the one before it",
-    ),
+    ("slot 11:00 checkup\nslot 13:00 checkup", "counting pins, it has more than one slot at 13:00"),
   )
   with_tool(() => {
     expect run_with_starting(slots) == CommandResult {

@@ -13,7 +13,8 @@ pub fn breach_text(day: Day, breach: Breach) -> Text {
       opening = clock_text(day.hours.open.from)
       "{clock_text(time)} isn't on the {day.hours.grid}-minute grid from {opening}"
     }
-    :not_after_previous(time) => "the slot at {clock_text(time)} isn't later than the one before it"
+    :shared_start(time) => "counting pins, it has more than one slot at {clock_text(time)}"
+    :out_of_order(time) => "the slot at {clock_text(time)} is earlier than the one before it"
     :unknown_visit(time) => "the slot at {clock_text(time)} has no visit type"
     :wrong_count(visit, found) => {
       visit_type = day.visits[visit]

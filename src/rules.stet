@@ -37,7 +37,8 @@ pub type Breach =
   | closed(Time)
   | during_lunch(Time)
   | off_grid(Time)
-  | not_after_previous(Time)
+  | shared_start(Time)
+  | out_of_order(Time)
   | unknown_visit(Time)
   | wrong_count(visit: Size, found: Size)
   | missing_pin(Time)
@@ -58,7 +59,8 @@ pub fn find_breach(day: Day, slots: [Slot]) -> Breach? {
 
   for at, slot in slots {
     if start_breach(day.hours, slot.start) is some(breach) { return breach }
-    if at > 0 and slots[at - 1].start >= slot.start { return :not_after_previous(slot.start) }
+    if at > 0 and slots[at - 1].start == slot.start { return :shared_start(slot.start) }
+    if at > 0 and slots[at - 1].start > slot.start { return :out_of_order(slot.start) }
     if slot.visit >= day.visits.size { return :unknown_visit(slot.start) }
   }
 

@@ -21,8 +21,8 @@ test "each broken rule is named" {
   pin = slot_at(13, 0, filling)
   expect find_breach(day, [first, second, pin]) is none
   expect find_breach(day, [first, pin]) == :wrong_count(checkup, 1)
-  expect find_breach(day, [first, first, pin]) == :not_after_previous(660)
-  expect find_breach(day, [second, first, pin]) == :not_after_previous(660)
+  expect find_breach(day, [first, first, pin]) == :shared_start(660)
+  expect find_breach(day, [second, first, pin]) == :out_of_order(660)
   expect find_breach(day, [first, slot_at(12, 0, checkup), pin]) == :during_lunch(720)
   expect find_breach(day, [first, second, pin, slot_at(13, 50, 2)]) == :unknown_visit(830)
   expect find_breach(day, [first, second, slot_at(13, 10, filling)]) == :missing_pin(780)
