@@ -202,6 +202,8 @@ fn times_for(day: Day, order: [Size]) -> List<Time> {
 
   // The visits and the pins are as many as the counts add up to, so there's a time for each visit.
   proof visits_and_pins_add_up(day, order, day.visits.size)
+
+  // That lemma counts the visits and the pins of a known type, which is all of them.
   prove order.count(visit => visit < day.visits.size) == order.size
   prove day.pins.count(pin => pin.visit < day.visits.size) == day.pins.size
   free_times(day)

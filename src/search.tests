@@ -212,6 +212,7 @@ test "a day of one visit type isn't crowded into the morning" {
 // Lunch and a pin cut the day into parts, and it's hard for a search to carry a visit between
 // parts.
 test "a plan is within 1% of the best way to share the visits among the parts of the day" {
+  set_time_limit(120s)
   (waiting, idle, overtime) = each((1, 1, 4), (3, 2, 2), (1, 2, 8), (3, 1, 4))
   var day = hygiene_day(each(7..=10), grid: each(10, 15), waiting, idle, overtime)
   day.pins = each([], [slot_at(10, 0, 0)], [slot_at(15, 0, 0)])
