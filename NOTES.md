@@ -17,7 +17,14 @@ The spec is a brief, so these were decided here. Each would change the templates
   Overtime may be given too, and is otherwise 1.5 times the larger of those two.
 - **Should finishing late cost something in itself?** The desk wants to run late less often, but the
   spec has the search lower the expected cost. So only minutes are priced, and the chance of
-  finishing late can rise, even when the cost of overtime is raised.
+  finishing late can rise, even when the cost of overtime is raised. It can also end up above the
+  starting template's. Give the example day its own result as the starting template, with
+  `waiting-cost 3` and no `overtime-cost`: the cost falls from 197.86 to 182.21, and the chance of
+  finishing late rises from 2.5% to 18.8%. The alternatives are a price for each late day, or never
+  accepting a template that's late more often than the starting one.
+- **Should a very large day be refused?** None is, so a mistyped count on a fine grid looks like a
+  hang: 156 slots on a two-minute grid ran for over five minutes with no output. The alternatives are
+  a limit on the slots, or on the search's work, which would give a dearer template.
 - **What if the starting template isn't valid?** The program says why, leaves it out, and still
   plans the day. A pin that can't be kept is an error.
 

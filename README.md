@@ -45,7 +45,7 @@ what you care about, try a few costs and compare the reports.
 ## The day file
 
 Copy [examples/tuesday.txt](examples/tuesday.txt) and edit it. Each line is a keyword and a value,
-and `#` begins a comment. Times are on the 24-hour clock.
+and `#` begins a comment, even in a name such as `crown #14`. Times are on the 24-hour clock.
 
 | Line | Meaning |
 |-|-|
@@ -95,7 +95,8 @@ In these proofs, the expected cost is whatever the program works it out to be. T
 it's right, or that the search finds a cheap template.
 
 **Checked at run time:** the search only accepts a move after checking the rules above, and that
-check is proved to accept just the valid templates. A move that fails it is skipped.
+check is proved to accept just the valid templates. A move that fails it is skipped, and it's tested
+that none does.
 
 **Only tested:**
 
@@ -103,7 +104,7 @@ check is proved to accept just the valid templates. A move that fails it is skip
   compared with playing out every outcome of small generated days, minute by minute, and with a
   second model on days of up to 30 slots (24 for the printed page).
 - The rest of reading the file. Generated days of any hours, with up to 1,440 slots and pins, have
-  to read back as they were written.
+  to read back as they were written, and smaller ones with any mix of line breaks or of spaces.
 - Printing the template, and the reasons that are given for a refusal.
 - That the search, the forecast and the report don't crash. So that a day which can be booked gets
   its template is proved as far as the first layout, and tested from there, on up to 69 slots.
