@@ -23,8 +23,8 @@ The spec is a brief, so these were decided here. Each would change the templates
   finishing late rises from 2.5% to 18.8%. The alternatives are a price for each late day, or never
   accepting a template that's late more often than the starting one.
 - **Should a very large day be refused?** None is, so a mistyped count on a fine grid looks like a
-  hang: 156 slots on a two-minute grid ran for over five minutes with no output. The alternatives are
-  a limit on the slots, or on the search's work, which would give a dearer template.
+  hang: 156 slots on a two-minute grid ran for over five minutes with no output. The alternatives
+  are a limit on the slots, or on the search's work, which would give a dearer template.
 - **What if the starting template isn't valid?** The program says why, leaves it out, and still
   plans the day. A pin that can't be kept is an error.
 
