@@ -15,18 +15,12 @@ The spec is a brief, so these were decided here. Each would change the templates
   for overtime, since the amount of work in the day is fixed.
 - **What does overtime cost?** The spec has the desk enter only the costs of waiting and idleness.
   Overtime may be given too, and is otherwise 1.5 times the larger of those two.
-- **Should finishing late cost something in itself?** The desk wants to run late less often, but the
-  spec has the search lower the expected cost. So only minutes are priced, and the chance of
-  finishing late can rise, even when the cost of overtime is raised. It can also end up above the
-  starting template's. Give the example day its own result as the starting template, with
-  `waiting-cost 3` and no `overtime-cost`: the cost falls from 197.86 to 182.21, and the chance of
-  finishing late rises from 2.5% to 18.8%. The alternatives are a price for each late day, or never
-  accepting a template that's late more often than the starting one.
-- **Should a very large day be refused?** None is, so a mistyped count on a fine grid looks like a
-  hang: 156 slots on a two-minute grid ran for over five minutes with no output. The alternatives
-  are a limit on the slots, or on the search's work, which would give a dearer template.
 - **What if the starting template isn't valid?** The program says why, leaves it out, and still
   plans the day. A pin that can't be kept is an error.
+- **Does a tiny chance of finishing late keep `late-limit 0%`?** No. Other late limits allow a
+  trillionth for rounding error, but rounding never turns no chance into some, so 0% means never.
+- **What if the starting template and the one without limits cost the same but for rounding?** The
+  starting template stays. Costs within a billionth of each other count as equal, in rule 5 too.
 
 ## Rules that must always hold
 
@@ -34,17 +28,28 @@ The spec is a brief, so these were decided here. Each would change the templates
 2. Every start is on the booking grid, while we're open, and never during lunch.
 3. A slot that I pinned keeps its time and its visit type.
 4. No two patients are booked for the same time.
-5. The result never scores worse than my starting template, if that was valid.
+5. The result never scores worse than my starting template, if that was valid, or than the template
+   without limits. So if either keeps every limit, the result does. Templates compare by the minutes
+   over their wait limits, added up, then by the percentage points over the late limit, rounded up,
+   and then by expected cost.
 6. The waits, the cost and the chance of finishing late are what my histograms and no-show rates
    imply for the template that's printed.
 7. If my visits can be booked at all, I get a template. If they can't, or I mistyped something, I'm
    told why.
+8. The report says `kept` exactly when that template keeps the limit, and a result that misses one
+   never exits with 0.
+9. No limit changes my counts, moves a pin, books a forbidden start or gets a bookable day refused.
 
 ## Other rules that a user would notice
 
 - The same file always gives the same template.
-- A starting template is only changed for a lower cost, never for an equal one. So a result that's
+- A starting template is only changed for a better score, never for an equal one. So a result that's
   given back as the starting template comes out unchanged.
+- Finishing late has no price of its own, so only `late-limit` holds its chance down.
+- No day is refused for its size, however long it takes to plan.
+- If the template without limits already keeps them, it's the result, unless the starting template
+  leads to one that's as good.
+- A wait limit for a visit type whose count is 0 is allowed, and is always kept.
 - A visit may run past closing, so a day with too much work is planned and shown as late. Only a day
   with more visits than bookable starts is refused. Ending exactly at closing isn't late.
 - A slot may start at the end of lunch, but not at its beginning or at closing. The grid doesn't
