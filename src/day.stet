@@ -1,4 +1,4 @@
-// What the front desk knows about a day: its hours, its visit types, its costs and its pins.
+// What the front desk knows about a day: its hours, its visit types, its costs, pins and limits.
 
 pub const minutes_per_day = 24 * 60
 
@@ -6,6 +6,7 @@ pub const minutes_per_day = 24 * 60
 pub type Time = Int where 0 <= it <= minutes_per_day
 
 pub type Minutes = Int where 1 <= it <= minutes_per_day
+pub type WaitLimit = Int where 0 <= it <= minutes_per_day
 pub type Chance = F64 where 0.0 <= it <= 1.0
 
 // Only the ratios between weights matter. The upper bound keeps their sums and products finite.
@@ -29,6 +30,17 @@ pub data Costs { waiting: F64, idle: F64, overtime: F64 }
 pub data Slot { start: Time, visit: Size }
 
 pub data Day { hours: Hours, costs: Costs, visits: List<VisitType>, pins: List<Slot> }
+
+pub data VisitLimit { visit: Size, minutes: WaitLimit }
+
+// The highest chance of finishing after closing, and the longest wait on nine days in ten. These
+// aren't part of the Day, so they have no say in whether a template is valid.
+pub data Limits { late: Chance? = none, wait: WaitLimit? = none, by_visit: List<VisitLimit> = [] }
+
+// A visit type's own limit replaces the general one, whether it's tighter or looser.
+pub fn Limits.wait_for(self, visit: Size) -> WaitLimit? {
+  @by_visit.first_where(limit => limit.visit == visit)?.minutes else @wait
+}
 
 pub fn Span.has(self, time: Int) -> Bool { @from <= time < @until }
 

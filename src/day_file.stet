@@ -1,10 +1,13 @@
 // Reads a day file. Each line is a keyword and its value, and README.md lists them.
 import unicode
-import ./day { Bar, Chance, Costs, Day, Hours, Minutes, Slot, Span, Time, VisitType, Weight }
+import ./day {
+  Bar, Chance, Costs, Day, Hours, Limits, Minutes, Slot, Span, Time, VisitLimit, VisitType,
+  WaitLimit, Weight,
+}
 import ./values
 
 // `starting` is the starting template, earliest first and with the pins in it. It may be invalid.
-pub data DayFile { day: Day, starting: List<Slot>? }
+pub data DayFile { day: Day, starting: List<Slot>?, limits: Limits = Limits {} }
 
 // `line` is none if the mistake isn't on any one line.
 pub data Mistake { line: Int?, message: Text }
@@ -25,6 +28,8 @@ table Keyword   | word: Str {
   lengths       | "lengths"
   pin           | "pin"
   slot          | "slot"
+  late_limit    | "late-limit"
+  wait_limit    | "wait-limit"
 }
 
 type VisitDraft {
@@ -35,8 +40,9 @@ type VisitDraft {
   weights: Map<Minutes, Weight> = Map(),
 }
 
-// A slot may come before its visit type in the file, so its name is looked up at the end.
+// A slot or a limit may come before its visit type, so its name is looked up at the end.
 type SlotDraft { line: Int, start: Time, name: Text }
+type LimitDraft { line: Int, minutes: WaitLimit, name: Text }
 
 // What the lines have said so far.
 type Draft {
@@ -49,6 +55,9 @@ type Draft {
   visits: List<VisitDraft> = [],
   pins: List<SlotDraft> = [],
   slots: List<SlotDraft> = [],
+  late_limit: Chance? = none,
+  wait_limit: WaitLimit? = none,
+  visit_limits: List<LimitDraft> = [],
 }
 
 // A mistake on the line that's being read.
@@ -106,6 +115,18 @@ fn read_slot(line: Int, text: Str) -> SlotDraft {
   SlotDraft { line, start, name }
 }
 
+fn Draft.add_wait_limit(edit self, line: Int, text: Str) {
+  (number, name) = cut_word(text)
+  minutes = values.wait_limit(number)
+  if name.is_empty() {
+    set_once(edit @wait_limit, minutes)
+  } else if @visit_limits.any(limit => is_same_name(limit.name, name)) {
+    fail BadLine { message: "this was already given for \"{name}\"" }
+  } else {
+    @visit_limits.push(LimitDraft { line, minutes, name })
+  }
+}
+
 fn Draft.add_line(edit self, line: Int, keyword: Keyword, text: Str) {
   claim if succeeds and keyword is not :pin { @pins == old @pins }
   claim if succeeds and keyword is :pin { @pins == old @pins + [read_slot(line, text)] }
@@ -123,6 +144,8 @@ fn Draft.add_line(edit self, line: Int, keyword: Keyword, text: Str) {
     :lengths => @latest_visit().add_lengths(text)
     :pin => @pins.push(read_slot(line, text))
     :slot => @slots.push(read_slot(line, text))
+    :late_limit => set_once(edit @late_limit, values.percentage(text))
+    :wait_limit => @add_wait_limit(line, text)
   }
 }
 
@@ -161,6 +184,10 @@ fn VisitDraft.finish(self) -> VisitType {
   VisitType { name: @name, count, no_show: @no_show else 0.0, lengths }
 }
 
+fn Draft.visit_named(self, line: Int, name: Str) -> Size {
+  @find_visit(name) else fail Mistake { line, message: "there's no visit type \"{name}\"" }
+}
+
 fn Draft.finish_slot(self, slot: SlotDraft) -> Slot {
   claim if succeeds {
     result.start == slot.start
@@ -168,9 +195,7 @@ fn Draft.finish_slot(self, slot: SlotDraft) -> Slot {
       and is_same_name(@visits[result.visit].name, slot.name)
   }
 
-  visit = @find_visit(slot.name)
-    else fail Mistake { line: slot.line, message: "there's no visit type \"{slot.name}\"" }
-  Slot { start: slot.start, visit }
+  Slot { start: slot.start, visit: @visit_named(slot.line, slot.name) }
 }
 
 // A pin belongs to the starting template, whether or not a slot line repeats it.
@@ -179,6 +204,14 @@ fn Draft.finish_starting(self, pins: [Slot]) -> List<Slot>? {
   var slots = @slots.map(slot => @finish_slot(slot))
   for pin in pins { slots.push_unique(pin) }
   slots.sorted_by(slot => slot.start)
+}
+
+fn Draft.finish_limits(self) -> Limits {
+  by_visit = @visit_limits.map(limit => {
+    VisitLimit { visit: @visit_named(limit.line, limit.name), minutes: limit.minutes }
+  })
+
+  Limits { late: @late_limit, wait: @wait_limit, by_visit }
 }
 
 fn Draft.finish(self) -> DayFile {
@@ -197,7 +230,11 @@ fn Draft.finish(self) -> DayFile {
       and is_same_name(visits[pins[at].visit].name, @pins[at].name)
   }
 
-  DayFile { day: Day { hours, costs, visits, pins }, starting: @finish_starting(pins) }
+  DayFile {
+    day: Day { hours, costs, visits, pins },
+    starting: @finish_starting(pins),
+    limits: @finish_limits(),
+  }
 }
 
 // Returns a line's keyword and its value, without any comment.

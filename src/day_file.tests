@@ -1,5 +1,7 @@
 import random
-import ./samples { checkup, file_text, filling, large_day, short_day, slot_at }
+import ./samples {
+  checkup, file_text, filling, large_day, limits_text, random_limits, short_day, slot_at,
+}
 
 const short_file = """
   hours 11:00-14:00
@@ -124,6 +126,21 @@ test "lunch and the cost of overtime may be left out" {
   expect parse(text.replace("idle-cost 2", "idle-cost 0")).day.costs.overtime == 1.5
 }
 
+test "limits read back as they were written, anywhere in the file" (seed: u32, place: u16) {
+  day = large_day(seed, most: 20).0
+  limits = random_limits(seed, day)
+  var lines = file_text(day, []).lines().map(line => Text(line))
+  lines.insert(Int(place) % (lines.size + 1), limits_text(day, limits))
+  expect parse(lines.join("\n")) == DayFile { day, starting: none, limits }
+}
+
+test "a visit type's wait limit replaces the general one, and also works alone" {
+  (general, minutes) = each(("wait-limit 30", 10), ("wait-limit 30", 45), ("", 0))
+  limits = parse("Wait-Limit {minutes} FILLING\n{short_file}\n{general}").limits
+  expect limits.wait_for(filling) == minutes
+  expect limits.wait_for(checkup) == if general.is_empty() { none } else { 30 }
+}
+
 // Returns the file's mistake, with its line or else 0.
 fn mistake_in(text: Str) -> (Int, Text) {
   _ = parse(text) catch e { return (e.line else 0, e.message) }
@@ -150,6 +167,23 @@ test "a mistake on a line is reported with that line" {
     == (6, "pin: expected a visit type after the time")
   expect mistake_after("overtime-cost 4", each("pin 11:00 crown", "slot 11:00 crown"))
     == (6, "there's no visit type \"crown\"")
+}
+
+test "a mistake in a limit is reported with its line" {
+  (lines, line, message) = each(
+    ("late-limit 10", 1, "late-limit: expected a percentage from 0% to 100%, with its % sign"),
+    ("late-limit 5%\nlate-limit 5%", 2, "late-limit: this was already given"),
+    ("wait-limit 1441", 1, "wait-limit: expected a whole number of minutes from 0 to 1440"),
+    ("wait-limit filling", 1, "wait-limit: expected a whole number of minutes from 0 to 1440"),
+    ("wait-limit 0\nwait-limit 5", 2, "wait-limit: this was already given"),
+    (
+      "wait-limit 5 filling\nwait-limit 5 Filling",
+      2,
+      "wait-limit: this was already given for \"Filling\"",
+    ),
+    ("wait-limit 5\nwait-limit 5 crown", 2, "there's no visit type \"crown\""),
+  )
+  expect mistake_in("{lines}\n{short_file}") == (line, message)
 }
 
 test "a setting that's needed can't be left out" {

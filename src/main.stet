@@ -27,7 +27,7 @@ fn read_text(file: cli.FileOrDash) -> Text {
 
 fn run(options: Options) {
   text = read_text(options.file)
-  day_file.DayFile { day, starting } = day_file.parse(text) catch e {
+  day_file.DayFile { day, starting, .. } = day_file.parse(text) catch e {
     fail Failure.bad_day(if e.line is some(line) { "line {line}: {e.message}" } else { e.message })
   }
 

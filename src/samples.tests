@@ -1,6 +1,6 @@
 // Days and slots for the tests of several modules.
 import random { Rng }
-import ./day { Bar, Costs, Day, Hours, Slot, Span, VisitType }
+import ./day { Bar, Costs, Day, Hours, Limits, Slot, Span, VisitLimit, VisitType }
 
 pub const checkup = 0
 pub const filling = 1
@@ -160,6 +160,21 @@ pub fn large_day(seed: u32, most: Size = 24 * 60) -> (Day, List<Slot>) {
   (Day { hours, costs, visits, pins }, slots)
 }
 
+// Returns any mix of limits, or none. The late limit is a whole number of 64ths, like the chances.
+pub fn random_limits(seed: u32, day: Day) -> Limits {
+  var rng = random.new(seed), limits = Limits {}
+  longest = [0, 10, 40, 200][rng.below(4)]
+  if rng.chance(0.6) { limits.late = F64(rng.below(65)) / 64.0 }
+  if rng.chance(0.5) { limits.wait = rng.below(longest + 1) }
+  for visit in 0..day.visits.size {
+    if rng.chance(0.2) {
+      limits.by_visit.push(VisitLimit { visit, minutes: rng.below(longest + 1) })
+    }
+  }
+
+  limits
+}
+
 pub fn clock(time: Int) -> Text { "{(time / 60).zero_pad(2)}:{(time % 60).zero_pad(2)}" }
 fn span_text(span: Span) -> Text { "{clock(span.from)}-{clock(span.until)}" }
 
@@ -186,5 +201,16 @@ pub fn file_text(day: Day, starting: [Slot]) -> Text {
     text.add("slot {clock(slot.start)} {day.visits[slot.visit].name}\n")
   }
 
+  text
+}
+
+pub fn limits_text(day: Day, limits: Limits) -> Text {
+  var text = ""
+  if limits.late is some(chance) { text.add("late-limit {100.0 * chance}%\n") }
+  for limit in limits.by_visit {
+    text.add("wait-limit {limit.minutes} {day.visits[limit.visit].name}\n")
+  }
+
+  if limits.wait is some(minutes) { text.add("wait-limit {minutes}\n") }
   text
 }

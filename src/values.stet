@@ -1,5 +1,5 @@
 // Reads the values that follow a keyword in a day file.
-import ./day { Chance, Minutes, Span, Time, Weight, minutes_per_day }
+import ./day { Chance, Minutes, Span, Time, WaitLimit, Weight, minutes_per_day }
 
 // What should have been there, worded to follow "expected".
 pub data BadValue { expected: Text }
@@ -41,6 +41,11 @@ pub fn span(text: Str) -> Span {
 pub fn minutes(text: Str) -> Minutes {
   if parse_whole(text) is some(number) and Minutes.of(number) is some(valid) { return valid }
   fail BadValue { expected: "a whole number of minutes from 1 to {minutes_per_day}" }
+}
+
+pub fn wait_limit(text: Str) -> WaitLimit {
+  if parse_whole(text) is some(number) and WaitLimit.of(number) is some(valid) { return valid }
+  fail BadValue { expected: "a whole number of minutes from 0 to {minutes_per_day}" }
 }
 
 pub fn count(text: Str) -> Count {

@@ -19,6 +19,8 @@ test "spans" {
 test "whole numbers" {
   expect minutes("1") == 1 and minutes("1440") == 1440
   expect minutes(each("", "0", "1441", "7.5", "-5", "18446744073709551615")) fails BadValue { .. }
+  expect wait_limit("0") == 0 and wait_limit("1440") == 1440
+  expect wait_limit(each("", "1441", "7.5", "-1", "+5", "10%")) fails BadValue { .. }
   expect count("0") == 0 and count("1440") == 1440
   expect count(each("1441", "-1", "six")) fails BadValue { .. }
 }
