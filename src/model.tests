@@ -1,5 +1,5 @@
 // A slow, plain account of how a template runs. It shares no code with the forecast that it checks.
-import ./day { Costs, Day, Slot, Span }
+import ./day { Costs, Day, Limits, Slot, Span }
 
 // Expected minutes for the whole day. `waits` has the chance of each wait, for each slot.
 pub data Figures {
@@ -33,6 +33,32 @@ fn Figures.chance_within(self, at: Size, limit: Int) -> F64 {
 // Whether `limit` is the shortest wait that isn't exceeded on this share of all days.
 pub fn Figures.is_shortest_wait(self, at: Size, limit: Int, share: F64) -> Bool {
   @chance_within(at, limit - 1) < share - 1.0e-12 <= @chance_within(at, limit)
+}
+
+pub fn wait_limit(limits: Limits, visit: Size) -> Int? {
+  for limit in limits.by_visit {
+    if limit.visit == visit { return limit.minutes }
+  }
+
+  limits.wait
+}
+
+// For each slot, the minutes that its limit would have to rise to be kept on nine days in ten.
+pub fn Figures.minutes_over(self, limits: Limits, slots: [Slot]) -> List<Int> {
+  List.filled_by(slots.size, at => {
+    limit = wait_limit(limits, slots[at].visit) else return 0
+    var over = 0
+    while @chance_within(at, limit + over) < 0.9 - 1.0e-12 { over += 1 }
+    over
+  })
+}
+
+// The whole percentage points that the late limit would have to rise to be kept.
+pub fn Figures.points_over(self, limits: Limits) -> Int {
+  limit = limits.late else return 0
+  var over = Int(limit == 0.0 and @late_chance > 0.0)
+  while @late_chance > limit + F64(over) / 100.0 + 1.0e-12 { over += 1 }
+  over
 }
 
 // One way that the day can go: each patient's length, or none for a no-show.
