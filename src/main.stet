@@ -40,7 +40,7 @@ fn run(options: Options) {
     Log.line("spacing: the starting template was left out: {reason}")
   }
 
-  slots = search.plan(day, starting)
+  slots = search.plan(day, starting).slots
   io.write_stdout(report.template_text(day, slots, starting)) catch e {
     fail Failure.write_failed("the output is incomplete: {e.text()}")
   }

@@ -6,12 +6,13 @@ import ./forecast { Cost, Forecast, Wait, rounding_error }
 // `late_excess` is in percentage points.
 pub data Score { wait_excess: Size, late_excess: Size, cost: Cost }
 
-pub fn Score.is_below(self, other: Score) -> Bool {
-  if @wait_excess != other.wait_excess { return @wait_excess < other.wait_excess }
-  if @late_excess != other.late_excess { return @late_excess < other.late_excess }
-  @cost < other.cost
+pub spec fn is_no_worse(one: Score, other: Score) -> Bool {
+  if one.wait_excess != other.wait_excess { return one.wait_excess < other.wait_excess }
+  if one.late_excess != other.late_excess { return one.late_excess < other.late_excess }
+  one.cost <= other.cost
 }
 
+pub fn Score.excess(self) -> (Int, Int) { (@wait_excess, @late_excess) }
 pub fn Score.keeps_limits(self) -> Bool { @wait_excess == 0 and @late_excess == 0 }
 
 // Returns the minutes by which a slot is over its wait limit, if it has one.

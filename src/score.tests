@@ -42,15 +42,6 @@ test "minutes over the wait limits are added up, and a short wait doesn't offset
   expect score(short_day(), limits, slots).wait_excess == excess
 }
 
-test "waits come before lateness, and lateness comes before cost" {
-  best_first = [(0, 0, 9.0), (0, 1, 1.0), (0, 1, 2.0), (0, 90, 0.0), (1, 0, 0.0)].map(
-    ((wait_excess, late_excess, cost)) => Score { wait_excess, late_excess, cost }
-  )
-  for at, one in best_first {
-    for other_at, other in best_first { expect one.is_below(other) == (at < other_at) }
-  }
-}
-
 fn expect_agreement(day: Day, limits: Limits, slots: [Slot], figures: model.Figures) {
   found = score(day, limits, slots)
   expect found.wait_excess == figures.minutes_over(limits, slots).sum()

@@ -1,20 +1,24 @@
-// Looks for a cheap template, by making one move after another while the expected cost falls.
+// Looks for a good template, by making one move after another while the score falls.
 import parallel
 import random
-import ./day { Day, Slot, Time }
+import ./day { Day, Limits, Slot, Time }
 import ./forecast { Cost, expected_cost }
 import ./layout { Placement, can_be_booked }
 import ./moves { Move }
 import ./rules { is_valid }
+import ./score { Score, is_no_worse, score }
 
 // A smaller share of the cost than this is rounding error, and no reason to move anybody.
 const least_gain = 1.0e-9
 
-fn is_gain(before: Cost, after: Cost) -> Bool {
+fn is_gain(before: Score, after: Score) -> Bool {
   // The limit is written out, so that this doesn't follow a slip in `least_gain`.
-  claim result == (after < before and before - after > 1.0e-9 * before)
+  claim result
+    == (not is_no_worse(before, after)
+      and (after.excess() != before.excess() or before.cost - after.cost > 1.0e-9 * before.cost))
 
-  after < before and before - after > least_gain * before
+  if after.excess() != before.excess() { return after.excess() < before.excess() }
+  after.cost < before.cost and before.cost - after.cost > least_gain * before.cost
 }
 
 // The number of floats from 0 up to this cost. It can't fall forever, so the search ends.
@@ -27,61 +31,61 @@ proof fn lower_cost_has_lower_rank(lower: Cost, higher: Cost) {
 }
 
 // The best template so far. `placements` are its unpinned slots.
-type Best { slots: List<Slot>, placements: List<Placement>, cost: Cost }
+type Best { slots: List<Slot>, placements: List<Placement>, score: Score }
 
-spec fn Best.is_sound(self, day: Day) -> Bool {
-  is_valid(day, @slots) and @cost == expected_cost(day, @slots)
+spec fn Best.is_sound(self, day: Day, limits: Limits) -> Bool {
+  is_valid(day, @slots) and @score == score(day, limits, @slots)
 }
 
-// Makes the move if it leads to a valid template that's cheaper, and returns whether it did.
-fn Best.try_move(edit self, day: Day, times: [Time], move: Move) -> Bool {
-  proved require @is_sound(day)
-  claim @is_sound(day)
-  claim if result { @cost < old @cost } else { identical(self, old self) }
+// Makes the move if it leads to a valid template that's better, and returns whether it did.
+fn Best.try_move(edit self, day: Day, limits: Limits, times: [Time], move: Move) -> Bool {
+  proved require @is_sound(day, limits)
+  claim @is_sound(day, limits)
+  claim if result { not is_no_worse(old @score, @score) } else { identical(self, old self) }
 
   placements = move.applied_to(@placements, times.size) else return false
   slots = layout.to_slots(day, times, placements)
-  cost = expected_cost(day, slots)
-  if not is_gain(@cost, cost) or rules.find_breach(day, slots) is not none { return false }
-  self = Best { slots, placements, cost }
+  after = score(day, limits, slots)
+  if not is_gain(@score, after) or rules.find_breach(day, slots) is not none { return false }
+  self = Best { slots, placements, score: after }
   true
 }
 
 // Returns a template that no single move improves.
-pub fn improve(day: Day, start: [Slot]) -> List<Slot> {
+pub fn improve(day: Day, start: [Slot], limits: Limits = Limits {}) -> List<Slot> {
   proved require is_valid(day, start)
   claim is_valid(day, result)
-  claim expected_cost(day, result) <= expected_cost(day, start)
-  claim result == start or expected_cost(day, result) < expected_cost(day, start)
+  claim is_no_worse(score(day, limits, result), score(day, limits, start))
+  claim result == start or not is_no_worse(score(day, limits, start), score(day, limits, result))
   claim terminates
 
   times = layout.free_times(day)
   var best = Best {
     slots: start,
     placements: layout.to_placements(times, start),
-    cost: expected_cost(day, start),
+    score: score(day, limits, start),
   }
 
-  spec first_cost = best.cost
+  spec first = best.score
   all_moves =
     moves.shifts(best.placements.size) + moves.rearrangements(best.placements.size, times.size)
   loop {
-    invariant best.is_sound(day) and best.cost <= first_cost
-    decreases rank(best.cost)
+    invariant best.is_sound(day, limits) and is_no_worse(best.score, first)
+    decreases (best.score.wait_excess, best.score.late_excess, rank(best.score.cost))
 
-    before = best.cost
+    before = best.score
     for move in all_moves {
-      invariant best.is_sound(day) and best.cost <= before
-      invariant best.slots == start or best.cost < first_cost
+      invariant best.is_sound(day, limits) and is_no_worse(best.score, before)
+      invariant best.slots == start or not is_no_worse(first, best.score)
 
-      while best.try_move(day, times, move) {
-        invariant best.is_sound(day) and best.cost <= before
-        invariant best.slots == start or best.cost < first_cost
-        decreases rank(best.cost)
+      while best.try_move(day, limits, times, move) {
+        invariant best.is_sound(day, limits) and is_no_worse(best.score, before)
+        invariant best.slots == start or not is_no_worse(first, best.score)
+        decreases (best.score.wait_excess, best.score.late_excess, rank(best.score.cost))
       }
     }
 
-    if best.cost == before { return best.slots }
+    if best.score == before { return best.slots }
   }
 }
 
@@ -139,32 +143,58 @@ fn best_attempt(day: Day) -> List<Slot> {
   found.min_by(slots => expected_cost(day, slots)) else panic("there's at least one attempt")
 }
 
-// Returns the cheapest template found. An invalid starting template is left out, and a valid one is
-// only given up for a real gain.
-pub fn plan(day: Day, starting: List<Slot>?) -> List<Slot> {
-  proved require can_be_booked(day)
+// Returns the best template found under the limits, given the cheapest one found without them.
+fn best_within(day: Day, limits: Limits, cheapest: [Slot]) -> List<Slot> {
+  proved require is_valid(day, cheapest)
   claim is_valid(day, result)
+  claim is_no_worse(score(day, limits, result), score(day, limits, cheapest))
+  claim if score(day, limits, cheapest).keeps_limits() { result == cheapest }
+
+  if score(day, limits, cheapest).keeps_limits() { return cheapest }
+  improve(day, cheapest, limits)
+}
+
+// `without_limits` is the plan for the same day with no limits and no starting template.
+pub data Plan { slots: List<Slot>, without_limits: List<Slot> }
+
+// Returns the best template found. An invalid starting template is left out, and a valid one is
+// only given up for a real gain.
+pub fn plan(day: Day, starting: List<Slot>?, limits: Limits = Limits {}) -> Plan {
+  proved require can_be_booked(day)
+  claim is_valid(day, result.slots)
   claim if starting is some(given) and is_valid(day, given) {
-    expected_cost(day, result) <= expected_cost(day, given)
+    is_no_worse(score(day, limits, result.slots), score(day, limits, given))
   }
 
   // Nobody is moved for nothing.
   claim if starting is some(given) and is_valid(day, given) {
-    result == given or expected_cost(day, result) < expected_cost(day, given)
+    result.slots == given
+      or not is_no_worse(score(day, limits, given), score(day, limits, result.slots))
   }
+
+  // Limits don't lead to a template that's worse, by their own score, than the one without them.
+  claim result.without_limits == best_attempt(day)
+  claim if starting is none and limits == Limits {} { result.slots == result.without_limits }
+  claim not is_gain(score(day, limits, result.slots), score(day, limits, result.without_limits))
 
   // A poor starting template doesn't hold the search back, and a good one is improved on.
-  claim if starting is none { result == best_attempt(day) }
-  claim not is_gain(expected_cost(day, result), expected_cost(day, best_attempt(day)))
+  claim if starting is none { result.slots == best_within(day, limits, best_attempt(day)) }
+  claim not is_gain(
+    score(day, limits, result.slots),
+    score(day, limits, best_within(day, limits, best_attempt(day))),
+  )
   claim if starting is some(given) and is_valid(day, given) {
-    expected_cost(day, result) <= expected_cost(day, improve(day, given))
+    is_no_worse(score(day, limits, result.slots), score(day, limits, improve(day, given, limits)))
   }
 
-  fresh = best_attempt(day)
+  without_limits = best_attempt(day)
+  fresh = best_within(day, limits, without_limits)
   if starting is some(given) and rules.find_breach(day, given) is none {
-    improved = improve(day, given)
-    if not is_gain(expected_cost(day, improved), expected_cost(day, fresh)) { return improved }
+    improved = improve(day, given, limits)
+    if not is_gain(score(day, limits, improved), score(day, limits, fresh)) {
+      return Plan { slots: improved, without_limits }
+    }
   }
 
-  fresh
+  Plan { slots: fresh, without_limits }
 }

@@ -1,6 +1,6 @@
 import ./day { Bar, Costs, VisitType }
 import ./day_file
-import ./samples { Sketch, checkup, filling, large_day, short_day, slot_at }
+import ./samples { Sketch, checkup, filling, large_day, random_limits, short_day, slot_at }
 
 // Two checkups of 20 or 40 minutes, and nothing else.
 fn two_checkups(waiting: F64, idle: F64) -> Day {
@@ -10,9 +10,9 @@ fn two_checkups(waiting: F64, idle: F64) -> Day {
 }
 
 test "costly waiting spreads slots out, and costly idleness packs them" {
-  expect plan(two_checkups(waiting: 3.0, idle: 1.0), none)
+  expect plan(two_checkups(waiting: 3.0, idle: 1.0), none).slots
     == [slot_at(11, 0, checkup), slot_at(11, 40, checkup)]
-  expect plan(two_checkups(waiting: 1.0, idle: 3.0), none)
+  expect plan(two_checkups(waiting: 1.0, idle: 3.0), none).slots
     == [slot_at(11, 0, checkup), slot_at(11, 20, checkup)]
 }
 
@@ -26,21 +26,21 @@ test "dearer overtime can make finishing late more likely" {
 
   (overtime, late_chance) = each((1.0, 0.0), (10.0, 0.5))
   day.costs = Costs { waiting: 1.0, idle: 1.0, overtime }
-  expect forecast.forecast(day, plan(day, none)).late_chance == late_chance
+  expect forecast.forecast(day, plan(day, none).slots).late_chance == late_chance
 }
 
 test "when nothing costs anything, nothing moves" {
   start = [slot_at(11, 10, checkup), slot_at(13, 50, checkup)]
-  expect plan(two_checkups(waiting: 0.0, idle: 0.0), start) == start
+  expect plan(two_checkups(waiting: 0.0, idle: 0.0), start).slots == start
 }
 
 test "an invalid starting template is left out, however cheap it is" {
-  expect plan(short_day(), [slot_at(11, 0, checkup)]) == plan(short_day(), none)
+  expect plan(short_day(), [slot_at(11, 0, checkup)]).slots == plan(short_day(), none).slots
 }
 
 test "a plan is valid, and no worse than the starting template" (sketch: Sketch) {
   (day, start) = sketch.day_and_template()
-  slots = plan(day, start)
+  slots = plan(day, start).slots
   expect rules.find_breach(day, slots) is none
   expect expected_cost(day, slots) <= expected_cost(day, start)
 }
@@ -89,7 +89,7 @@ fn expect_no_other_time_helps(day: Day, slots: [Slot]) {
 
 test "shifting a run of slots doesn't help" (sketch: Sketch) {
   (day, start) = sketch.day_and_template()
-  expect_no_shift_helps(day, plan(day, start))
+  expect_no_shift_helps(day, plan(day, start).slots)
 }
 
 const mixed_file: [u8] = embed "../test/days/mixed.txt"
@@ -184,7 +184,7 @@ test "on these small days, the plan is as cheap as any template" {
 
   var slots = List<Slot>()
   lowest = lowest_cost(day, edit slots, day.hours.open.from, 4)
-  expect (expected_cost(day, plan(day, none)) - lowest).abs() < 1.0e-9
+  expect (expected_cost(day, plan(day, none).slots) - lowest).abs() < 1.0e-9
 }
 
 // From 08:00 to 17:00 with an hour for lunch, and nothing but cleanings of about 40 minutes.
@@ -206,7 +206,7 @@ fn hygiene_day(count: Size, grid: Int, waiting: Int, idle: Int, overtime: Int) -
 // Five before lunch and three after it cost 140.80. The best with six before lunch costs 170.61.
 test "a day of one visit type isn't crowded into the morning" {
   day = hygiene_day(8, grid: 10, waiting: 3, idle: 2, overtime: 2)
-  expect expected_cost(day, plan(day, none)) < 140.81
+  expect expected_cost(day, plan(day, none).slots) < 140.81
 }
 
 // Lunch and a pin cut the day into parts, and it's hard for a search to carry a visit between
@@ -216,7 +216,7 @@ test "a plan is within 1% of the best way to share the visits among the parts of
   (waiting, idle, overtime) = each((1, 1, 4), (3, 2, 2), (1, 2, 8), (3, 1, 4))
   var day = hygiene_day(each(7..=10), grid: each(10, 15), waiting, idle, overtime)
   day.pins = each([], [slot_at(10, 0, 0)], [slot_at(15, 0, 0)])
-  cost = expected_cost(day, plan(day, none))
+  cost = expected_cost(day, plan(day, none).slots)
 
   times = samples.grid_times(day.hours).filter(time => not day.pins.any(pin => pin.start == time))
   second = times.count(time => time < 12 * 60 and day.pins.all(pin => time < pin.start))
@@ -238,6 +238,39 @@ test "a plan is within 1% of the best way to share the visits among the parts of
 
 test "a plan that's given back as the starting template is kept" (sketch: Sketch) {
   (day, start) = sketch.day_and_template()
-  slots = plan(day, start)
-  expect plan(day, slots) == slots
+  slots = plan(day, start).slots
+  expect plan(day, slots).slots == slots
+}
+
+test "waits come before lateness, and lateness comes before cost" {
+  best_first = [(0, 0, 9.0), (0, 1, 1.0), (0, 1, 2.0), (0, 90, 0.0), (1, 0, 0.0)].map(
+    ((wait_excess, late_excess, cost)) => Score { wait_excess, late_excess, cost }
+  )
+  for at, one in best_first {
+    for other_at, other in best_first { expect is_gain(other, one) == (at < other_at) }
+  }
+}
+
+// The cheapest template puts the checkups 20 minutes apart, where the second may wait 20.
+test "a wait limit spreads slots out, though that costs more than the starting template" {
+  day = two_checkups(waiting: 1.0, idle: 3.0)
+  cheapest = [slot_at(11, 0, checkup), slot_at(11, 20, checkup)]
+  (wait, minute) = each((20, 20), (19, 30), (10, 30), (9, 40))
+  expect plan(day, cheapest, Limits { wait }) == Plan {
+    slots: [slot_at(11, 0, checkup), slot_at(11, minute, checkup)],
+    without_limits: cheapest,
+  }
+}
+
+test "a plan under limits is valid, no worse than the others, and kept if it's given back" (
+  sketch: Sketch,
+  seed: u32,
+) {
+  (day, start) = sketch.day_and_template()
+  limits = random_limits(seed, day)
+  Plan { slots, without_limits } = plan(day, each(none, start), limits)
+  expect rules.find_breach(day, slots) is none
+  expect without_limits == plan(day, none).slots
+  expect not is_gain(score(day, limits, slots), score(day, limits, without_limits))
+  expect plan(day, slots, limits).slots == slots
 }
