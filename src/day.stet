@@ -37,6 +37,9 @@ pub data VisitLimit { visit: Size, minutes: WaitLimit }
 // aren't part of the Day, so they have no say in whether a template is valid.
 pub data Limits { late: Chance? = none, wait: WaitLimit? = none, by_visit: List<VisitLimit> = [] }
 
+pub fn Limits.has_wait(self) -> Bool { @wait is not none or not @by_visit.is_empty() }
+pub fn Limits.has_any(self) -> Bool { @late is not none or @has_wait() }
+
 // A visit type's own limit replaces the general one, whether it's tighter or looser.
 pub fn Limits.wait_for(self, visit: Size) -> WaitLimit? {
   @by_visit.first_where(limit => limit.visit == visit)?.minutes else @wait

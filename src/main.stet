@@ -27,7 +27,7 @@ fn read_text(file: cli.FileOrDash) -> Text {
 
 fn run(options: Options) {
   text = read_text(options.file)
-  day_file.DayFile { day, starting, .. } = day_file.parse(text) catch e {
+  day_file.DayFile { day, starting, limits } = day_file.parse(text) catch e {
     fail Failure.bad_day(if e.line is some(line) { "line {line}: {e.message}" } else { e.message })
   }
 
@@ -40,8 +40,8 @@ fn run(options: Options) {
     Log.line("spacing: the starting template was left out: {reason}")
   }
 
-  slots = search.plan(day, starting).slots
-  io.write_stdout(report.template_text(day, slots, starting)) catch e {
+  plan = search.plan(day, starting, limits)
+  io.write_stdout(report.template_text(day, limits, plan, starting)) catch e {
     fail Failure.write_failed("the output is incomplete: {e.text()}")
   }
 }

@@ -1,8 +1,8 @@
 // These tests run the real main on a simulated machine.
 import server/scenarios { CommandResult, run_command }
-import ./day { Day, Slot }
+import ./day { Day, Limits, Slot }
 import ./model { Figures }
-import ./samples { Sketch, clock, file_text, large_day }
+import ./samples { Sketch, clock, file_text, large_day, limits_text, random_limits }
 
 // Every visit is pinned, so the figures can be worked out by hand.
 const pinned_day = """
@@ -191,7 +191,7 @@ test "the printed template keeps every rule" (sketch: Sketch) with scenarios {
   })
 }
 
-// Returns each printed slot, and the three figures beside it.
+// Returns each printed slot, and the words beside it.
 fn read_rows(day: Day, page: Str) -> List<(Slot, List<Text>)> {
   rows = page.lines().filter(line => line.get(2) == ':' and not line.contains("lunch"))
   rows.map(row => {
@@ -199,7 +199,8 @@ fn read_rows(day: Day, page: Str) -> List<(Slot, List<Text>)> {
     minute = row[3..5].to_int() else panic("the minute comes next")
     visit = day.visits.find_where(known => row[7..].starts_with("{known.name} "))
       else panic("a row names its visit type")
-    cells = row.words().list().last_items(3).map(word => Text(word))
+    rest = row[7 + day.visits[visit].name.size..].trim_prefix(" (pinned)")
+    cells = rest.words().map(word => Text(word))
     (Slot { start: hour * 60 + minute, visit }, cells)
   })
 }
@@ -257,6 +258,7 @@ fn expect_true_figures(day: Day, starting: [Slot], figures_for: fn([Slot]) -> Fi
 
   figures = figures_for(rows.map(row => row.0))
   for at, (_, cells) in rows {
+    expect cells.size == 3
     expect is_rounded(cells[0], figures.average_wait(at), 1)
     expect cells[1].to_int() is some(median) and figures.is_shortest_wait(at, median, 0.5)
     expect cells[2].to_int() is some(most) and figures.is_shortest_wait(at, most, 0.9)
@@ -283,6 +285,86 @@ test "every printed figure agrees with the model on days of a real size" (seed: 
   (unpinned_day, template) = large_day(seed, most: 24)
   day = Day { ..unpinned_day, pins: template }
   with_tool(() => expect_true_figures(day, template, slots => model.play_merged(day, slots)))
+}
+
+fn verdicts_in(page: Str, label: Str) -> List<Text>? {
+  if page.contains("\n{label} ") { summary_cells(page, label) } else { none }
+}
+
+fn verdicts(is_given: Bool, excesses: [Int]) -> List<Text>? {
+  if not is_given { return none }
+  excesses.map(excess => if excess == 0 { "kept" } else { "missed" })
+}
+
+// Runs the program with these limits and without them, and judges each column by the model.
+fn expect_true_verdicts(
+  day: Day,
+  limits: Limits,
+  starting: [Slot],
+  figures_for: fn([Slot]) -> Figures,
+) {
+  page = run_command("-", input: file_text(day, starting) + limits_text(day, limits)).stdout
+  rows = read_rows(day, page)
+  var templates: List<List<Slot>> = [rows.map(row => row.0)]
+  expect rules.find_breach(day, templates[0]) is none
+  if not starting.is_empty() { templates.push(starting) }
+  if limits != Limits {} {
+    templates.push(
+      read_rows(day, run_command("-", input: file_text(day, [])).stdout).map(row => row.0)
+    )
+  }
+
+  columns = templates.map(slots => figures_for(slots))
+  expect_summary(day, page, columns)
+
+  has_wait = limits.wait is not none or limits.by_visit.size > 0
+  overs = List.filled_by(columns.size, at => columns[at].minutes_over(limits, templates[at]))
+  for at, (slot, cells) in rows {
+    limit = model.wait_limit(limits, slot.visit).map(minutes => "{minutes}") else "-"
+    expected = if not has_wait { "" } else if overs[0][at] > 0 { "{limit} missed" } else { limit }
+    expect cells[3..].join(" ") == expected
+  }
+
+  minutes = overs.map(over => over.sum())
+  points = columns.map(figures => figures.points_over(limits))
+  expect verdicts_in(page, "Wait limits") == verdicts(has_wait, minutes)
+  expect verdicts_in(page, "Late limit") == verdicts(limits.late is not none, points)
+
+  // The result never scores worse than another column.
+  for at, other in columns {
+    expect (minutes[0], points[0]) <= (minutes[at], points[at])
+    if (minutes[0], points[0]) == (minutes[at], points[at]) {
+      expect columns[0].cost(day.costs) <= other.cost(day.costs) + 1.0e-8
+    }
+  }
+}
+
+test "what's printed about limits agrees with playing out each template" (
+  sketch: Sketch,
+  is_given: Bool,
+  seed: u32,
+) with scenarios {
+  (day, template) = sketch.day_and_template()
+  starting: List<Slot> = if is_given { template } else { [] }
+  limits = random_limits(seed, day)
+  with_tool(() => expect_true_verdicts(day, limits, starting, slots => model.play_out(day, slots)))
+}
+
+test "what's printed about limits agrees with the model on days of a real size" (seed: u32)
+    with scenarios {
+  (unpinned_day, template) = large_day(seed, most: 24)
+  day = Day { ..unpinned_day, pins: template }
+  limits = random_limits(seed, day)
+  with_tool(
+    () => expect_true_verdicts(day, limits, template, slots => model.play_merged(day, slots))
+  )
+}
+
+test "a limit for a visit type that doesn't exist exits with 1" with scenarios {
+  with_tool(() => {
+    expect run_command("-", input: "{pinned_day}\nwait-limit 10 crown")
+      == refusal("line 17: there's no visit type \"crown\"")
+  })
 }
 
 test "the largest and smallest values that a file allows are planned" with scenarios {

@@ -1,9 +1,11 @@
 // Words the results, and the reasons for refusing a day, for the front desk.
 import unicode
-import ./day { Day, Slot, clock_text }
-import ./forecast { Forecast, Wait }
+import ./day { Day, Limits, Slot, clock_text }
+import ./forecast { Wait }
 import ./layout { Obstacle }
 import ./rules { Breach }
+import ./score { is_no_worse, minutes_over, score }
+import ./search { Plan }
 
 pub fn breach_text(day: Day, breach: Breach) -> Text {
   match breach {
@@ -57,22 +59,41 @@ fn slot_row(day: Day, slot: Slot, wait: Wait) -> List<Text> {
   ]
 }
 
-fn template_table(day: Day, slots: [Slot], waits: [Wait]) -> Text {
+fn limit_cells(limits: Limits, slot: Slot, wait: Wait) -> List<Text> {
+  limit = limits.wait_for(slot.visit) else return ["-"]
+  if minutes_over(limits, slot, wait) > 0 { ["{limit}", "missed"] } else { ["{limit}"] }
+}
+
+fn template_table(day: Day, limits: Limits, slots: [Slot]) -> Text {
+  waits = forecast.forecast(day, slots).waits
+  var header: List<Text> = [
+    "Start", "Visit", "Average wait", "Half wait at most", "9 in 10 at most",
+  ]
   var rows = List.filled_by(slots.size, at => slot_row(day, slots[at], waits[at]))
+  if limits.has_wait() {
+    header.push("Wait limit")
+    for at, slot in slots { rows[at] += limit_cells(limits, slot, waits[at]) }
+  }
+
   if day.hours.lunch is some(lunch) {
     morning_count = slots.count(slot => slot.start < lunch.from)
     rows.insert(morning_count, [clock_text(lunch.from), "-- lunch --"])
   }
 
-  rows.insert(0, ["Start", "Visit", "Average wait", "Half wait at most", "9 in 10 at most"])
-  unicode.format_table(rows, [:left, :left, :right, :right, :right])
+  rows.insert(0, header)
+  unicode.format_table(rows, [:left, :left, :right, :right, :right, :right, :left])
+}
+
+fn verdict(excess: Size) -> Text {
+  if excess == 0 { "kept" } else { "missed" }
 }
 
 // The day's figures, each with its label.
-fn summary(day: Day, outlook: Forecast) -> List<(Text, Text)> {
+fn summary(day: Day, limits: Limits, slots: [Slot]) -> List<(Text, Text)> {
+  outlook = forecast.forecast(day, slots)
   totals = outlook.totals
   closing = clock_text(day.hours.open.until)
-  [
+  var rows: List<(Text, Text)> = [
     ("Chance of finishing after {closing}", percent_text(outlook.late_chance)),
     ("Expected waiting, all patients", totals.waiting.to_fixed(1)),
     ("Expected idle chair time", totals.idle.to_fixed(1)),
@@ -80,30 +101,44 @@ fn summary(day: Day, outlook: Forecast) -> List<(Text, Text)> {
     ("Expected overtime after {closing}", totals.after_close.to_fixed(1)),
     ("Expected cost", totals.cost(day.costs).to_fixed(2)),
   ]
+
+  scored = score(day, limits, slots)
+  if limits.has_wait() { rows.push(("Wait limits", verdict(scored.wait_excess))) }
+  if limits.late is not none { rows.push(("Late limit", verdict(scored.late_excess))) }
+  rows
 }
 
-// A valid starting template gets a column of its own.
-fn summary_table(day: Day, outlook: Forecast, starting: List<Slot>?) -> Text {
-  var rows: List<List<Text>> = summary(day, outlook).map(((label, figure)) => [label, figure])
+// A valid starting template gets a column of its own, and so does the template without limits.
+fn summary_table(day: Day, limits: Limits, plan: Plan, starting: List<Slot>?) -> Text {
+  var columns: List<(Text, List<Slot>)> = [("This template", plan.slots)]
   if starting is some(given) and rules.find_breach(day, given) is none {
-    for at, (_, figure) in summary(day, forecast.forecast(day, given)) { rows[at].push(figure) }
-    rows.insert(0, ["", "This template", "Starting template"])
+    columns.push(("Starting template", given))
   }
 
-  unicode.format_table(rows, [:left, :right, :right])
+  if limits.has_any() { columns.push(("Without limits", plan.without_limits)) }
+
+  var rows = List<List<Text>>()
+  for (_, slots) in columns {
+    for at, (label, figure) in summary(day, limits, slots) {
+      if at == rows.size { rows.push([label]) }
+      rows[at].push(figure)
+    }
+  }
+
+  if columns.size > 1 { rows.insert(0, [""] + columns.map(column => column.0)) }
+  unicode.format_table(rows, [:left, :right, :right, :right])
 }
 
-pub fn template_text(day: Day, slots: [Slot], starting: List<Slot>?) -> Text {
+pub fn template_text(day: Day, limits: Limits, plan: Plan, starting: List<Slot>?) -> Text {
   // Whatever finds the template, one that breaks a rule is never printed.
-  proved require rules.is_valid(day, slots)
+  proved require rules.is_valid(day, plan.slots)
   proved require if starting is some(given) and rules.is_valid(day, given) {
-    forecast.expected_cost(day, slots) <= forecast.expected_cost(day, given)
+    is_no_worse(score(day, limits, plan.slots), score(day, limits, given))
   }
 
-  outlook = forecast.forecast(day, slots)
   sections: List<Text> = [
-    template_table(day, slots, outlook.waits),
-    summary_table(day, outlook, starting),
+    template_table(day, limits, plan.slots),
+    summary_table(day, limits, plan, starting),
     "Waits and other lengths are in minutes.\n",
   ]
   sections.join("\n")

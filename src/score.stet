@@ -1,6 +1,6 @@
 // Says how far a template is from keeping the desk's limits, and which of two templates is better.
 import ./day { Chance, Day, Limits, Slot }
-import ./forecast { Cost, Forecast, Wait, rounding_error }
+import ./forecast { Cost, Wait, rounding_error }
 
 // Templates compare by these in order, and lower is better. `wait_excess` is in minutes, and
 // `late_excess` is in percentage points.
@@ -29,8 +29,8 @@ fn points_over(limit: Chance, chance: F64) -> Size {
   max(points.to_int() else panic("a chance is finite"), 1)
 }
 
-// `outlook` is the forecast for these slots.
-pub fn Score.of(day: Day, limits: Limits, slots: [Slot], outlook: Forecast) -> Score {
+pub fn score(day: Day, limits: Limits, slots: [Slot]) -> Score {
+  outlook = forecast.forecast(day, slots)
   var wait_excess = 0
   for at, slot in slots { wait_excess += minutes_over(limits, slot, outlook.waits[at]) }
   Score {
@@ -42,8 +42,4 @@ pub fn Score.of(day: Day, limits: Limits, slots: [Slot], outlook: Forecast) -> S
     },
     cost: outlook.totals.cost(day.costs),
   }
-}
-
-pub fn score(day: Day, limits: Limits, slots: [Slot]) -> Score {
-  Score.of(day, limits, slots, forecast.forecast(day, slots))
 }
