@@ -8,6 +8,135 @@ fn expect_run(day: Str, expected: CommandResult) {
   })
 }
 
+test "a late limit moves visits between morning and afternoon" with scenarios {
+  day = """
+    hours 09:00-11:10
+    lunch 09:50-10:20
+    grid 10
+    waiting-cost 3
+    idle-cost 2
+    overtime-cost 2
+    visit child exam
+    count 2
+    no-show 0%
+    lengths 10:4 30:1
+    visit filling
+    count 2
+    no-show 0%
+    lengths 20:7 40:3
+    late-limit 4%
+    """
+  page = """
+    Start  Visit        Average wait  Half wait at most  9 in 10 at most
+    09:00  filling               0.0                  0                0
+    09:30  filling               3.0                  0               10
+    09:50  -- lunch --
+    10:20  child exam            0.0                  0                0
+    10:30  child exam            4.0                  0               20
+
+                                     This template  Without limits
+    Chance of finishing after 11:10           4.0%            6.0%
+    Expected waiting, all patients             7.0             4.0
+    Expected idle chair time                   7.0            14.0
+    Expected overtime in lunch                 9.0             4.0
+    Expected overtime after 11:10              0.4             1.2
+    Expected cost                            53.80           50.40
+    Late limit                                kept          missed
+
+    Waits and other lengths are in minutes.
+
+    """
+  expect_run(day, CommandResult { stdout: page })
+}
+
+test "a visit type's wait limit can be looser than the general one" with scenarios {
+  day = """
+    Wait-Limit 10 Filling
+    hours 09:00-11:00
+    lunch 09:50-10:20
+    grid 10
+    waiting-cost 1
+    idle-cost 3
+    visit child exam
+    count 2
+    no-show 20%
+    lengths 10:7 20:3
+    visit filling
+    count 2
+    no-show 0%
+    lengths 20:7 40:3
+    wait-limit 0
+    pin 09:10 child exam
+    """
+  page = """
+    Start  Visit                Average wait  Half wait at most  9 in 10 at most  Wait limit
+    09:10  child exam (pinned)           0.0                  0                0           0
+    09:20  filling                       2.4                  0               10          10
+    09:50  -- lunch --
+    10:20  child exam                    0.0                  0                0           0
+    10:30  filling                       2.4                  0               10          10
+
+                                     This template  Without limits
+    Chance of finishing after 11:00          30.0%            0.0%
+    Expected waiting, all patients             4.8             6.2
+    Expected idle chair time                  19.3             7.9
+    Expected overtime in lunch                 3.7             4.7
+    Expected overtime after 11:00              3.7             0.0
+    Expected cost                            96.24           51.08
+    Wait limits                               kept          missed
+
+    Waits and other lengths are in minutes.
+
+    """
+  expect_run(day, CommandResult { stdout: page })
+}
+
+test "a starting template that misses a limit gives way to a dearer one" with scenarios {
+  day = """
+    hours 09:00-11:00
+    lunch 09:50-10:20
+    grid 10
+    waiting-cost 2
+    idle-cost 1
+    visit child exam
+    count 2
+    no-show 0%
+    lengths 10:3 20:2
+    visit filling
+    count 2
+    no-show 0%
+    lengths 20:4 50:1
+    late-limit 10%
+    wait-limit 0 child exam
+    slot 09:00 child exam
+    slot 09:20 filling
+    slot 10:20 child exam
+    slot 10:30 filling
+    """
+  page = """
+    Start  Visit        Average wait  Half wait at most  9 in 10 at most  Wait limit
+    09:00  filling               0.0                  0                0           -
+    09:20  filling               6.0                  0               30           -
+    09:50  -- lunch --
+    10:20  child exam            0.8                  0                0           0
+    10:40  child exam            0.6                  0                0           0
+
+                                     This template  Starting template  Without limits
+    Chance of finishing after 11:00           2.6%              20.0%           20.0%
+    Expected waiting, all patients             7.4                4.0             5.9
+    Expected idle chair time                  12.2               14.0             3.6
+    Expected overtime in lunch                 7.6                4.0             7.3
+    Expected overtime after 11:00              0.3                4.8             2.1
+    Expected cost                            50.64              48.40           43.47
+    Wait limits                               kept               kept          missed
+    Late limit                                kept             missed          missed
+
+    Waits and other lengths are in minutes.
+
+    """
+  expect_run(day, CommandResult { stdout: page })
+}
+
 test "a full day with every slot pinned keeps both limits" with scenarios {
   day = """
     hours 08:30-17:30

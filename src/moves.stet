@@ -1,4 +1,5 @@
 // The changes that the search tries. They work on the unpinned slots, earliest first.
+import random { Rng }
 import ./layout { Placement }
 
 pub type Move =
@@ -33,6 +34,23 @@ pub fn rearrangements(slot_count: Size, room: Size) -> List<Move> {
   }
 
   all
+}
+
+// Half of these are shifts. Few are jumps, since most of the free times are far too crowded.
+pub fn random_move(edit rng: Rng, slot_count: Size, room: Size) -> Move {
+  require 0 < slot_count <= room
+
+  one = rng.below(slot_count)
+  other = rng.below(slot_count)
+  (first, last) = (min(one, other), max(one, other))
+  match rng.below(8) {
+    0 | 1 => :shift(first, last, 1)
+    2 | 3 => :shift(first, last, -1)
+    4 if first < last => :swap(first, last)
+    5 if first < last => :swap_with_gaps(first, last)
+    6 if first < last => :reorder(one, other)
+    else => :jump(one, rng.below(room))
+  }
 }
 
 // A visit, and the number of positions from its start to the next one's.

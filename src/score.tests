@@ -3,7 +3,7 @@ import ./model
 import ./samples { Sketch, checkup, filling, large_day, random_limits, short_day, slot_at }
 
 test "points over the late limit are rounded up" {
-  expect [0.0, 0.1, 0.1001, 0.11, 0.1101, 1.0].map(chance => points_over(0.1, chance))
+  expect [0.0, 0.1, 0.1001, 0.11, 0.1101, 1.0].map(chance => steps_over(0.1, chance, :points))
     == [0, 0, 1, 1, 2, 90]
 }
 
@@ -12,7 +12,7 @@ test "rounding error neither misses a limit nor adds a point" {
     var chance = 0.0
     for percent in 1..=100 {
       chance += 0.01
-      expect points_over(F64(limit) / 100.0, chance) == max(percent - limit, 0)
+      expect steps_over(F64(limit) / 100.0, chance, :points) == max(percent - limit, 0)
     }
   }
 }
@@ -42,10 +42,20 @@ test "minutes over the wait limits are added up, and a short wait doesn't offset
   expect score(short_day(), limits, slots).wait_excess == excess
 }
 
+test "waits come before lateness, and lateness comes before cost" {
+  best_first = [(0, 0, 9.0), (0, 1, 1.0), (0, 1, 2.0), (0, 90, 0.0), (1, 0, 0.0)].map(
+    ((wait_excess, late_excess, cost)) => Score { wait_excess, late_excess, cost }
+  )
+  for at, one in best_first {
+    for other_at, other in best_first { expect is_gain(other, one) == (at < other_at) }
+  }
+}
+
 fn expect_agreement(day: Day, limits: Limits, slots: [Slot], figures: model.Figures) {
   found = score(day, limits, slots)
   expect found.wait_excess == figures.minutes_over(limits, slots).sum()
   expect found.late_excess == figures.points_over(limits)
+  expect score(day, limits, slots, :fine).late_excess.ceil_div(10_000) == found.late_excess
   expect found.cost == forecast.expected_cost(day, slots)
 }
 

@@ -1,25 +1,13 @@
 // Looks for a good template, by making one move after another while the score falls.
 import parallel
 import random
+import ./anneal { anneal }
 import ./day { Day, Limits, Slot, Time }
 import ./forecast { Cost, expected_cost }
 import ./layout { Placement, can_be_booked }
 import ./moves { Move }
 import ./rules { is_valid }
-import ./score { Score, is_no_worse, score }
-
-// A smaller share of the cost than this is rounding error, and no reason to move anybody.
-const least_gain = 1.0e-9
-
-fn is_gain(before: Score, after: Score) -> Bool {
-  // The limit is written out, so that this doesn't follow a slip in `least_gain`.
-  claim result
-    == (not is_no_worse(before, after)
-      and (after.excess() != before.excess() or before.cost - after.cost > 1.0e-9 * before.cost))
-
-  if after.excess() != before.excess() { return after.excess() < before.excess() }
-  after.cost < before.cost and before.cost - after.cost > least_gain * before.cost
-}
+import ./score { Precision, Score, is_gain, is_no_worse, score }
 
 // The number of floats from 0 up to this cost. It can't fall forever, so the search ends.
 spec fn rank(cost: Cost) -> Int { Int(cost.abs().bits()) }
@@ -33,53 +21,66 @@ proof fn lower_cost_has_lower_rank(lower: Cost, higher: Cost) {
 // The best template so far. `placements` are its unpinned slots.
 type Best { slots: List<Slot>, placements: List<Placement>, score: Score }
 
-spec fn Best.is_sound(self, day: Day, limits: Limits) -> Bool {
-  is_valid(day, @slots) and @score == score(day, limits, @slots)
+spec fn Best.is_sound(self, day: Day, limits: Limits, precision: Precision) -> Bool {
+  is_valid(day, @slots) and @score == score(day, limits, @slots, precision)
 }
 
 // Makes the move if it leads to a valid template that's better, and returns whether it did.
-fn Best.try_move(edit self, day: Day, limits: Limits, times: [Time], move: Move) -> Bool {
-  proved require @is_sound(day, limits)
-  claim @is_sound(day, limits)
+fn Best.try_move(
+  edit self,
+  day: Day,
+  limits: Limits,
+  precision: Precision,
+  times: [Time],
+  move: Move,
+) -> Bool {
+  proved require @is_sound(day, limits, precision)
+  claim @is_sound(day, limits, precision)
   claim if result { not is_no_worse(old @score, @score) } else { identical(self, old self) }
 
   placements = move.applied_to(@placements, times.size) else return false
   slots = layout.to_slots(day, times, placements)
-  after = score(day, limits, slots)
+  after = score(day, limits, slots, precision)
   if not is_gain(@score, after) or rules.find_breach(day, slots) is not none { return false }
   self = Best { slots, placements, score: after }
   true
 }
 
 // Returns a template that no single move improves.
-pub fn improve(day: Day, start: [Slot], limits: Limits = Limits {}) -> List<Slot> {
+pub fn improve(
+  day: Day,
+  start: [Slot],
+  limits: Limits = Limits {},
+  precision: Precision = :points,
+) -> List<Slot> {
   proved require is_valid(day, start)
   claim is_valid(day, result)
-  claim is_no_worse(score(day, limits, result), score(day, limits, start))
-  claim result == start or not is_no_worse(score(day, limits, start), score(day, limits, result))
+  claim is_no_worse(score(day, limits, result, precision), score(day, limits, start, precision))
+  claim result == start
+    or not is_no_worse(score(day, limits, start, precision), score(day, limits, result, precision))
   claim terminates
 
   times = layout.free_times(day)
   var best = Best {
     slots: start,
     placements: layout.to_placements(times, start),
-    score: score(day, limits, start),
+    score: score(day, limits, start, precision),
   }
 
   spec first = best.score
   all_moves =
     moves.shifts(best.placements.size) + moves.rearrangements(best.placements.size, times.size)
   loop {
-    invariant best.is_sound(day, limits) and is_no_worse(best.score, first)
+    invariant best.is_sound(day, limits, precision) and is_no_worse(best.score, first)
     decreases (best.score.wait_excess, best.score.late_excess, rank(best.score.cost))
 
     before = best.score
     for move in all_moves {
-      invariant best.is_sound(day, limits) and is_no_worse(best.score, before)
+      invariant best.is_sound(day, limits, precision) and is_no_worse(best.score, before)
       invariant best.slots == start or not is_no_worse(first, best.score)
 
-      while best.try_move(day, limits, times, move) {
-        invariant best.is_sound(day, limits) and is_no_worse(best.score, before)
+      while best.try_move(day, limits, precision, times, move) {
+        invariant best.is_sound(day, limits, precision) and is_no_worse(best.score, before)
         invariant best.slots == start or not is_no_worse(first, best.score)
         decreases (best.score.wait_excess, best.score.late_excess, rank(best.score.cost))
       }
@@ -143,15 +144,48 @@ fn best_attempt(day: Day) -> List<Slot> {
   found.min_by(slots => expected_cost(day, slots)) else panic("there's at least one attempt")
 }
 
+// The runs under limits, and the steps in each. A small day does better with many short runs.
+table effort(slot_count: Size) -> (Size, Size) {
+  0..=6   => (64, 300 * slot_count)
+  7..=24  => (16, 4000 * slot_count)
+  25..=32 => (8, 4000 * slot_count)
+  else    => (4, 4000 * slot_count)
+}
+
+// Anneals from a first layout, gets as close to the limits as single moves can, and then looks for
+// savings that the score's rounding allows.
+fn run_within(day: Day, limits: Limits, usual_cost: Cost, steps: Size, number: Size) -> List<Slot> {
+  proved require can_be_booked(day)
+  claim is_valid(day, result)
+  claim terminates
+
+  // A fine count passes over a cheaper template that's a little later, so some runs are coarse.
+  precision: Precision = if number % 4 == 3 { :points } else { :fine }
+  var rng = random.new(u64(number))
+  annealed = anneal(day, limits, precision, first_layout(day, number), usual_cost, steps, edit rng)
+  improve(day, improve(day, annealed, limits, precision), limits)
+}
+
 // Returns the best template found under the limits, given the cheapest one found without them.
 fn best_within(day: Day, limits: Limits, cheapest: [Slot]) -> List<Slot> {
-  proved require is_valid(day, cheapest)
+  proved require can_be_booked(day) and is_valid(day, cheapest)
   claim is_valid(day, result)
   claim is_no_worse(score(day, limits, result), score(day, limits, cheapest))
   claim if score(day, limits, cheapest).keeps_limits() { result == cheapest }
 
-  if score(day, limits, cheapest).keeps_limits() { return cheapest }
-  improve(day, cheapest, limits)
+  scored = score(day, limits, cheapest)
+  if scored.keeps_limits() { return cheapest }
+
+  (count, steps) = effort(layout.unpinned_visits(day).size)
+  runs = parallel.filled_by(count, number => run_within(day, limits, scored.cost, steps, number))
+  var best = improve(day, cheapest, limits)
+  for found in runs {
+    invariant is_valid(day, best) and is_no_worse(score(day, limits, best), scored)
+
+    if is_gain(score(day, limits, best), score(day, limits, found)) { best = found }
+  }
+
+  best
 }
 
 // `without_limits` is the plan for the same day with no limits and no starting template.

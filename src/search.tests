@@ -1,4 +1,4 @@
-import ./day { Bar, Costs, VisitType }
+import ./day { Bar, Costs, VisitLimit, VisitType }
 import ./day_file
 import ./samples { Sketch, checkup, filling, large_day, random_limits, short_day, slot_at }
 
@@ -115,7 +115,13 @@ test "no move breaks a rule" (seed: u32) {
   times = layout.free_times(day)
   placements = layout.to_placements(times, start)
   expect layout.to_slots(day, times, placements) == start
-  for move in moves.shifts(placements.size) + moves.rearrangements(placements.size, times.size) {
+  var all_moves = moves.shifts(placements.size) + moves.rearrangements(placements.size, times.size)
+  var rng = random.new(seed)
+  for _ in 0..20 * placements.size {
+    all_moves.push(moves.random_move(edit rng, placements.size, times.size))
+  }
+
+  for move in all_moves {
     moved = move.applied_to(placements, times.size) else continue
     expect rules.find_breach(day, layout.to_slots(day, times, moved)) is none
   }
@@ -154,26 +160,41 @@ test "the visit whose length is certain goes first" {
     == [slot_at(11, 0, filling), slot_at(11, 30, checkup)]
 }
 
-// Tries every way to book the remaining visits at `from` or later, and returns the lowest cost.
-fn lowest_cost(day: Day, edit slots: List<Slot>, from: Int, remaining: Int) -> F64 {
+// Tries every way to book the remaining visits at `from` or later, and returns the lowest score.
+fn lowest_score(
+  day: Day,
+  limits: Limits,
+  edit slots: List<Slot>,
+  from: Int,
+  remaining: Int,
+) -> Score? {
   if remaining == 0 {
-    return if rules.find_breach(day, slots) is none {
-      expected_cost(day, slots)
-    } else {
-      F64.infinity()
-    }
+    return if rules.find_breach(day, slots) is none { score(day, limits, slots) } else { none }
   }
 
-  var lowest = F64.infinity()
+  var found = List<Score>()
   for start in from..day.hours.open.until by day.hours.grid {
     for visit in 0..day.visits.size {
       slots.push(Slot { start, visit })
-      lowest = min(lowest, lowest_cost(day, edit slots, start + day.hours.grid, remaining - 1))
+      if lowest_score(day, limits, edit slots, start + day.hours.grid, remaining - 1)
+          is some(lowest) {
+        found.push(lowest)
+      }
+
       _ = slots.pop()
     }
   }
 
-  lowest
+  found.min_by(scored => (scored.wait_excess, scored.late_excess, scored.cost))
+}
+
+fn expect_best_plan(day: Day, limits: Limits) {
+  var slots = List<Slot>()
+  count = day.visits.sum(visit_type => visit_type.count)
+  lowest = lowest_score(day, limits, edit slots, day.hours.open.from, count)
+    else panic("the day can be booked")
+  planned = score(day, limits, plan(day, none, limits).slots)
+  expect planned.excess() == lowest.excess() and (planned.cost - lowest.cost).abs() < 1.0e-9
 }
 
 test "on these small days, the plan is as cheap as any template" {
@@ -181,10 +202,23 @@ test "on these small days, the plan is as cheap as any template" {
   day.costs = Costs { waiting: 1.0, idle: each(0.25, 1.0, 4.0), overtime: each(0.5, 6.0) }
   day.visits[filling].count = 2
   if each(false, true) { day.pins.push(slot_at(11, 30, checkup)) }
+  expect_best_plan(day, Limits {})
+}
 
-  var slots = List<Slot>()
-  lowest = lowest_cost(day, edit slots, day.hours.open.from, 4)
-  expect (expected_cost(day, plan(day, none).slots) - lowest).abs() < 1.0e-9
+test "on these small days, the plan under limits scores as well as any template" {
+  var day = short_day()
+  day.costs = each(day.costs, Costs { waiting: 0.0, idle: 0.0, overtime: 0.0 })
+  day.visits[filling].count = 2
+  if each(false, true) { day.pins.push(slot_at(11, 30, checkup)) }
+  expect_best_plan(
+    day,
+    each(
+      Limits { late: 0.0 },
+      Limits { wait: 0 },
+      Limits { late: 0.4, wait: 30 },
+      Limits { late: 0.1, by_visit: [VisitLimit { visit: checkup, minutes: 10 }] },
+    ),
+  )
 }
 
 // From 08:00 to 17:00 with an hour for lunch, and nothing but cleanings of about 40 minutes.
@@ -240,15 +274,6 @@ test "a plan that's given back as the starting template is kept" (sketch: Sketch
   (day, start) = sketch.day_and_template()
   slots = plan(day, start).slots
   expect plan(day, slots).slots == slots
-}
-
-test "waits come before lateness, and lateness comes before cost" {
-  best_first = [(0, 0, 9.0), (0, 1, 1.0), (0, 1, 2.0), (0, 90, 0.0), (1, 0, 0.0)].map(
-    ((wait_excess, late_excess, cost)) => Score { wait_excess, late_excess, cost }
-  )
-  for at, one in best_first {
-    for other_at, other in best_first { expect is_gain(other, one) == (at < other_at) }
-  }
 }
 
 // The cheapest template puts the checkups 20 minutes apart, where the second may wait 20.
