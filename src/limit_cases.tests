@@ -8,6 +8,11 @@ fn expect_run(day: Str, expected: CommandResult) {
   })
 }
 
+fn expect_missed(day: Str, page: Str, missed: Str) {
+  stderr = "spacing: no template was found to keep every limit. This one misses {missed}\n"
+  expect_run(day, CommandResult { exit_code: 4, stdout: page, stderr })
+}
+
 test "a late limit moves visits between morning and afternoon" with scenarios {
   day = """
     hours 09:00-11:10
@@ -135,6 +140,124 @@ test "a starting template that misses a limit gives way to a dearer one" with sc
 
     """
   expect_run(day, CommandResult { stdout: page })
+}
+
+test "the wait limits are kept ahead of the late limit" with scenarios {
+  day = """
+    hours 09:00-10:20
+    grid 10
+    waiting-cost 1
+    idle-cost 1
+    overtime-cost 2
+    visit child exam
+    count 1
+    no-show 0%
+    lengths 10:4 30:1
+    visit filling
+    count 2
+    no-show 0%
+    lengths 20:70 30:29 50:1
+    late-limit 5%
+    wait-limit 0
+    """
+  page = """
+    Start  Visit       Average wait  Half wait at most  9 in 10 at most  Wait limit
+    09:00  filling              0.0                  0                0           0
+    09:30  filling              0.2                  0                0           0
+    10:00  child exam           0.3                  0                0           0
+
+                                     This template  Without limits
+    Chance of finishing after 10:20          21.0%            2.6%
+    Expected waiting, all patients             0.5             4.5
+    Expected idle chair time                  13.9             4.9
+    Expected overtime in lunch                 0.0             0.0
+    Expected overtime after 10:20              2.2             0.3
+    Expected cost                            18.80           10.02
+    Wait limits                               kept          missed
+    Late limit                              missed            kept
+
+    Waits and other lengths are in minutes.
+
+    """
+  expect_missed(day, page, "the late limit")
+}
+
+test "each slot that's over its wait limit is marked, pinned or not" with scenarios {
+  day = """
+    hours 09:00-10:20
+    grid 10
+    waiting-cost 2
+    idle-cost 3
+    overtime-cost 2
+    visit child exam
+    count 2
+    no-show 0%
+    lengths 10:4 30:1
+    visit filling
+    count 2
+    no-show 0%
+    lengths 20:70 30:29 50:1
+    wait-limit 0
+    pin 09:10 child exam
+    pin 09:00 filling
+    """
+  page = """
+    Start  Visit                Average wait  Half wait at most  9 in 10 at most  Wait limit
+    09:00  filling (pinned)              0.0                  0                0           0
+    09:10  child exam (pinned)          13.2                 10               20           0  missed
+    09:50  filling                       0.7                  0                0           0
+    10:10  child exam                    3.9                  0               10           0  missed
+
+                                     This template  Without limits
+    Chance of finishing after 10:20          47.8%           21.6%
+    Expected waiting, all patients            17.8            30.8
+    Expected idle chair time                  13.5             0.0
+    Expected overtime in lunch                 0.0             0.0
+    Expected overtime after 10:20              7.9             3.3
+    Expected cost                            92.08           68.14
+    Wait limits                             missed          missed
+
+    Waits and other lengths are in minutes.
+
+    """
+  expect_missed(day, page, "the wait limit of 0 minutes")
+}
+
+test "a late limit that's missed is missed by as few points as possible" with scenarios {
+  day = """
+    hours 09:00-10:30
+    grid 10
+    waiting-cost 3
+    idle-cost 1
+    visit child exam
+    count 1
+    no-show 0%
+    lengths 10:7 20:3
+    visit filling
+    count 2
+    no-show 0%
+    lengths 20:70 30:29 50:1
+    late-limit 0%
+    """
+  page = """
+    Start  Visit       Average wait  Half wait at most  9 in 10 at most
+    09:00  filling              0.0                  0                0
+    09:30  filling              0.2                  0                0
+    10:00  child exam           0.3                  0                0
+
+                                     This template  Without limits
+    Chance of finishing after 10:30           0.4%            1.3%
+    Expected waiting, all patients             0.5             0.2
+    Expected idle chair time                  13.9            14.0
+    Expected overtime in lunch                 0.0             0.0
+    Expected overtime after 10:30              0.0             0.1
+    Expected cost                            15.70           15.19
+    Late limit                              missed          missed
+
+    Waits and other lengths are in minutes.
+
+    """
+  expect_missed(day, page, "the late limit")
 }
 
 test "a full day with every slot pinned keeps both limits" with scenarios {

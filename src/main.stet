@@ -8,6 +8,7 @@ import ./day_file
 import ./layout
 import ./report
 import ./rules
+import ./score { score }
 import ./search
 
 // Spaces a day's appointments to cut waiting, idle chair time and overtime.
@@ -18,7 +19,7 @@ data Options {
 Options is cli.Cli { file as "FILE" }
 
 // The ways that a run can fail. Each one holds the message for the user.
-type Failure = bad_day(Text) | read_failed(Text) | write_failed(Text)
+type Failure = bad_day(Text) | read_failed(Text) | write_failed(Text) | limit_missed(Text)
 
 fn read_text(file: cli.FileOrDash) -> Text {
   bytes = io.reader_or_stdin(file.path()).read_all() catch e { fail Failure.read_failed("{e}") }
@@ -44,6 +45,10 @@ fn run(options: Options) {
   io.write_stdout(report.template_text(day, limits, plan, starting)) catch e {
     fail Failure.write_failed("the output is incomplete: {e.text()}")
   }
+
+  if not score(day, limits, plan.slots).keeps_limits() {
+    fail Failure.limit_missed(report.missed_text(day, limits, plan.slots))
+  }
 }
 
 // Prints the message on standard error, with any control characters escaped, and returns the code.
@@ -58,6 +63,7 @@ fn main() -> u8 {
       :bad_day(message) => report_error(1, message)
       :read_failed(message) => report_error(2, message)
       :write_failed(message) => report_error(3, message)
+      :limit_missed(message) => report_error(4, message)
     }
   }
 

@@ -303,7 +303,8 @@ fn expect_true_verdicts(
   starting: [Slot],
   figures_for: fn([Slot]) -> Figures,
 ) {
-  page = run_command("-", input: file_text(day, starting) + limits_text(day, limits)).stdout
+  outcome = run_command("-", input: file_text(day, starting) + limits_text(day, limits))
+  page = outcome.stdout
   rows = read_rows(day, page)
   var templates: List<List<Slot>> = [rows.map(row => row.0)]
   expect rules.find_breach(day, templates[0]) is none
@@ -329,6 +330,9 @@ fn expect_true_verdicts(
   points = columns.map(figures => figures.points_over(limits))
   expect verdicts_in(page, "Wait limits") == verdicts(has_wait, minutes)
   expect verdicts_in(page, "Late limit") == verdicts(limits.late is not none, points)
+  expect outcome.exit_code == if minutes[0] > 0 or points[0] > 0 { 4 } else { 0 }
+  expect outcome.stderr.contains("wait limit") == (minutes[0] > 0)
+  expect outcome.stderr.contains("late limit") == (points[0] > 0)
 
   // The result never scores worse than another column.
   for at, other in columns {
@@ -360,6 +364,27 @@ test "what's printed about limits agrees with the model on days of a real size" 
   )
 }
 
+// Three checkups are over the general limit, and the filling is within its own.
+test "each limit that's missed is named once" with scenarios {
+  more = """
+    pin 11:40 checkup
+    pin 13:10 checkup
+    pin 13:20 quick look
+    visit quick look
+    count 1
+    lengths 5:1
+    wait-limit 1
+    wait-limit 20 quick look
+    wait-limit 0 filling
+    late-limit 30%
+    """
+  with_tool(() => {
+    expect run_command("-", input: "{pinned_day.replace("count 2", "count 4")}\n{more}").stderr
+      == "spacing: no template was found to keep every limit. This one misses the wait limit of "
+        + "1 minute and the wait limit of 20 minutes for \"quick look\" and the late limit\n"
+  })
+}
+
 test "a limit for a visit type that doesn't exist exits with 1" with scenarios {
   with_tool(() => {
     expect run_command("-", input: "{pinned_day}\nwait-limit 10 crown")
@@ -385,6 +410,14 @@ test "the largest and smallest values that a file allows are planned" with scena
     outcome = run_command("-", input: input)
     expect outcome.exit_code == 0 and outcome.stderr == ""
     expect outcome.stdout.lines().count(line => line.contains("  long  ")) == 3
+
+    loosest = run_command("-", input: "{input}\nlate-limit 100%\nwait-limit 1440 long")
+    tightest = run_command("-", input: "{input}\nlate-limit 0%\nwait-limit 0")
+    takes_all_day = no_show == "0%" and lengths == "1440:1"
+    for limited in [loosest, tightest] {
+      expect limited.exit_code == if takes_all_day { 4 } else { 0 }
+      expect limited.stdout.lines().count(line => line.contains("  long  ")) == 3
+    }
   })
 }
 
@@ -404,8 +437,10 @@ test "a damaged file is planned or refused, with no crash" (position: u16, new_b
   })
 }
 
-test "output that nobody reads exits with 3" with scenarios {
+test "output that nobody reads exits with 3, even if a limit is missed" with scenarios {
+  limit = each("", "late-limit 0%")
   with_tool(() => {
+    scenarios.write_file("day.txt", "{pinned_day}\n{limit}")
     process = scenarios.start_command("day.txt")
     process.close_output()
     expect process.wait_for_exit(1m) == 3

@@ -144,6 +144,27 @@ pub fn template_text(day: Day, limits: Limits, plan: Plan, starting: List<Slot>?
   sections.join("\n")
 }
 
+fn wait_limit_text(day: Day, limits: Limits, visit: Size) -> Text {
+  minutes = limits.wait_for(visit) else panic("only a slot that has a limit can miss it")
+  text = "the wait limit of {minutes.with_noun("minute", "minutes")}"
+  is_own = limits.by_visit.any(limit => limit.visit == visit)
+  if is_own { "{text} for \"{day.visits[visit].name}\"" } else { text }
+}
+
+// The search is local, so this mustn't say that no template could keep the limits.
+pub fn missed_text(day: Day, limits: Limits, slots: [Slot]) -> Text {
+  waits = forecast.forecast(day, slots).waits
+  var missed = List<Text>()
+  for at, slot in slots {
+    if minutes_over(limits, slot, waits[at]) > 0 {
+      missed.push_unique(wait_limit_text(day, limits, slot.visit))
+    }
+  }
+
+  if score(day, limits, slots).late_excess > 0 { missed.push("the late limit") }
+  "no template was found to keep every limit. This one misses {missed.join(" and ")}"
+}
+
 expect [0.0, 0.0002, 0.375, 0.9998, 1.0].map(chance => percent_text(chance))
   == ["0.0%", "<0.1%", "37.5%", ">99.9%", "100.0%"]
 
