@@ -4,11 +4,12 @@
 import cli
 import io
 import system
+import ./day { Day, Limits, Slot }
 import ./day_file
 import ./layout
 import ./report
 import ./rules
-import ./score { score }
+import ./score { keeps_every_limit, score }
 import ./search
 
 // Spaces a day's appointments to cut waiting, idle chair time and overtime.
@@ -24,6 +25,14 @@ type Failure = bad_day(Text) | read_failed(Text) | write_failed(Text) | limit_mi
 fn read_text(file: cli.FileOrDash) -> Text {
   bytes = io.reader_or_stdin(file.path()).read_all() catch e { fail Failure.read_failed("{e}") }
   bytes.into_text() else fail Failure.bad_day("the file has to be plain text, saved as UTF-8")
+}
+
+fn check_limits(day: Day, limits: Limits, slots: [Slot]) {
+  claim succeeds == keeps_every_limit(day, limits, slots)
+
+  if not score(day, limits, slots).keeps_limits() {
+    fail Failure.limit_missed(report.missed_text(day, limits, slots))
+  }
 }
 
 fn run(options: Options) {
@@ -46,9 +55,7 @@ fn run(options: Options) {
     fail Failure.write_failed("the output is incomplete: {e.text()}")
   }
 
-  if not score(day, limits, plan.slots).keeps_limits() {
-    fail Failure.limit_missed(report.missed_text(day, limits, plan.slots))
-  }
+  check_limits(day, limits, plan.slots)
 }
 
 // Prints the message on standard error, with any control characters escaped, and returns the code.
@@ -57,6 +64,11 @@ fn report_error(exit_code: u8, message: Str) -> u8 {
 }
 
 fn main() -> u8 {
+  // A template that misses a limit is never reported with exit code 0.
+  claim after report.template_text(day, limits, plan, _) returned _ {
+    result != 0 or keeps_every_limit(day, limits, plan.slots)
+  }
+
   options = cli.read<Options>("spacing") catch e { return cli.report(e) }
   run(options) catch failure {
     return match failure {

@@ -291,7 +291,7 @@ fn verdicts_in(page: Str, label: Str) -> List<Text>? {
   if page.contains("\n{label} ") { summary_cells(page, label) } else { none }
 }
 
-fn verdicts(is_given: Bool, excesses: [Int]) -> List<Text>? {
+fn expected_verdicts(is_given: Bool, excesses: [Int]) -> List<Text>? {
   if not is_given { return none }
   excesses.map(excess => if excess == 0 { "kept" } else { "missed" })
 }
@@ -328,8 +328,8 @@ fn expect_true_verdicts(
 
   minutes = overs.map(over => over.sum())
   points = columns.map(figures => figures.points_over(limits))
-  expect verdicts_in(page, "Wait limits") == verdicts(has_wait, minutes)
-  expect verdicts_in(page, "Late limit") == verdicts(limits.late is not none, points)
+  expect verdicts_in(page, "Wait limits") == expected_verdicts(has_wait, minutes)
+  expect verdicts_in(page, "Late limit") == expected_verdicts(limits.late is not none, points)
   expect outcome.exit_code == if minutes[0] > 0 or points[0] > 0 { 4 } else { 0 }
   expect outcome.stderr.contains("wait limit") == (minutes[0] > 0)
   expect outcome.stderr.contains("late limit") == (points[0] > 0)

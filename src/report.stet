@@ -4,7 +4,7 @@ import ./day { Day, Limits, Slot, clock_text }
 import ./forecast { Wait }
 import ./layout { Obstacle }
 import ./rules { Breach }
-import ./score { is_no_worse, minutes_over, score }
+import ./score { is_gain, is_no_worse, keeps_late_limit, keeps_wait_limits, minutes_over, score }
 import ./search { Plan }
 
 pub fn breach_text(day: Day, breach: Breach) -> Text {
@@ -88,12 +88,33 @@ fn verdict(excess: Size) -> Text {
   if excess == 0 { "kept" } else { "missed" }
 }
 
+// Says whether the template keeps each kind of limit that's given.
+fn verdicts(day: Day, limits: Limits, slots: [Slot]) -> List<(Text, Text)> {
+  spec outlook = forecast.forecast(day, slots)
+  claim result.size == Int(limits.has_wait()) + Int(limits.late is not none)
+  claim if limits.has_wait() {
+    result[0].0 == "Wait limits"
+      and (result[0].1 == "kept") == keeps_wait_limits(limits, slots, outlook.waits)
+  }
+
+  claim if limits.late is not none {
+    last = result[result.size - 1]
+    last.0 == "Late limit" and (last.1 == "kept") == keeps_late_limit(limits, outlook.late_chance)
+  }
+
+  scored = score(day, limits, slots)
+  var rows = List<(Text, Text)>()
+  if limits.has_wait() { rows.push(("Wait limits", verdict(scored.wait_excess))) }
+  if limits.late is not none { rows.push(("Late limit", verdict(scored.late_excess))) }
+  rows
+}
+
 // The day's figures, each with its label.
 fn summary(day: Day, limits: Limits, slots: [Slot]) -> List<(Text, Text)> {
   outlook = forecast.forecast(day, slots)
   totals = outlook.totals
   closing = clock_text(day.hours.open.until)
-  var rows: List<(Text, Text)> = [
+  figures: List<(Text, Text)> = [
     ("Chance of finishing after {closing}", percent_text(outlook.late_chance)),
     ("Expected waiting, all patients", totals.waiting.to_fixed(1)),
     ("Expected idle chair time", totals.idle.to_fixed(1)),
@@ -101,11 +122,7 @@ fn summary(day: Day, limits: Limits, slots: [Slot]) -> List<(Text, Text)> {
     ("Expected overtime after {closing}", totals.after_close.to_fixed(1)),
     ("Expected cost", totals.cost(day.costs).to_fixed(2)),
   ]
-
-  scored = score(day, limits, slots)
-  if limits.has_wait() { rows.push(("Wait limits", verdict(scored.wait_excess))) }
-  if limits.late is not none { rows.push(("Late limit", verdict(scored.late_excess))) }
-  rows
+  figures + verdicts(day, limits, slots)
 }
 
 // A valid starting template gets a column of its own, and so does the template without limits.
@@ -135,6 +152,11 @@ pub fn template_text(day: Day, limits: Limits, plan: Plan, starting: List<Slot>?
   proved require if starting is some(given) and rules.is_valid(day, given) {
     is_no_worse(score(day, limits, plan.slots), score(day, limits, given))
   }
+
+  proved require not is_gain(
+    score(day, limits, plan.slots),
+    score(day, limits, plan.without_limits),
+  )
 
   sections: List<Text> = [
     template_table(day, limits, plan.slots),

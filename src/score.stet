@@ -35,10 +35,51 @@ pub fn is_gain(before: Score, after: Score) -> Bool {
   after.cost < before.cost and before.cost - after.cost > least_gain * before.cost
 }
 
+pub proof fn worse_is_no_gain(before: Score, one: Score, worse: Score) {
+  require is_no_worse(one, worse)
+  claim if not is_gain(before, one) { not is_gain(before, worse) }
+}
+
+// Each slot is within its visit type's limit, or the general one if its type has none.
+pub spec fn keeps_wait_limits(limits: Limits, slots: [Slot], waits: [Wait]) -> Bool {
+  slots.size <= waits.size and every at in 0..slots.size {
+    if limits.by_visit.first_where(limit => limit.visit == slots[at].visit) is some(own) {
+      waits[at].nine_in_ten <= own.minutes
+    } else {
+      if limits.wait is some(minutes) { waits[at].nine_in_ten <= minutes }
+    }
+  }
+}
+
+// The allowance is written out, so that this doesn't follow a slip in `rounding_error`.
+pub spec fn keeps_late_limit(limits: Limits, chance: F64) -> Bool {
+  if limits.late is some(limit) { chance <= limit + min(1.0e-12, limit) }
+}
+
+pub spec fn keeps_every_limit(day: Day, limits: Limits, slots: [Slot]) -> Bool {
+  outlook = forecast.forecast(day, slots)
+  keeps_wait_limits(limits, slots, outlook.waits) and keeps_late_limit(limits, outlook.late_chance)
+}
+
 // Returns the minutes by which a slot is over its wait limit, if it has one.
 pub fn minutes_over(limits: Limits, slot: Slot, wait: Wait) -> Size {
   limit = limits.wait_for(slot.visit) else return 0
   max(wait.nine_in_ten - limit, 0)
+}
+
+fn total_minutes_over(limits: Limits, slots: [Slot], waits: [Wait]) -> Size {
+  require slots.size == waits.size
+  claim (result == 0) == keeps_wait_limits(limits, slots, waits)
+
+  if not limits.has_wait() { return 0 }
+  var total = 0
+  for at, slot in slots {
+    invariant total >= 0 and (total == 0) == keeps_wait_limits(limits, slots[..at], waits)
+
+    total += minutes_over(limits, slot, waits[at])
+  }
+
+  total
 }
 
 // Returns the steps by which a chance is over its limit, rounded up.
@@ -50,11 +91,15 @@ fn steps_over(limit: Chance, chance: F64, precision: Precision) -> Size {
 }
 
 pub fn score(day: Day, limits: Limits, slots: [Slot], precision: Precision = :points) -> Score {
+  claim (result.wait_excess == 0)
+    == keeps_wait_limits(limits, slots, forecast.forecast(day, slots).waits)
+  claim (result.late_excess == 0)
+    == keeps_late_limit(limits, forecast.forecast(day, slots).late_chance)
+  claim result.cost == forecast.expected_cost(day, slots)
+
   outlook = forecast.forecast(day, slots)
-  var wait_excess = 0
-  for at, slot in slots { wait_excess += minutes_over(limits, slot, outlook.waits[at]) }
   Score {
-    wait_excess,
+    wait_excess: total_minutes_over(limits, slots, outlook.waits),
     late_excess: if limits.late is some(limit) {
       steps_over(limit, outlook.late_chance, precision)
     } else {

@@ -7,7 +7,9 @@ import ./forecast { Cost, expected_cost }
 import ./layout { Placement, can_be_booked }
 import ./moves { Move }
 import ./rules { is_valid }
-import ./score { Precision, Score, is_gain, is_no_worse, score }
+import ./score {
+  Precision, Score, is_gain, is_no_worse, keeps_every_limit, score, worse_is_no_gain,
+}
 
 // The number of floats from 0 up to this cost. It can't fall forever, so the search ends.
 spec fn rank(cost: Cost) -> Int { Int(cost.abs().bits()) }
@@ -195,7 +197,7 @@ pub data Plan { slots: List<Slot>, without_limits: List<Slot> }
 // only given up for a real gain.
 pub fn plan(day: Day, starting: List<Slot>?, limits: Limits = Limits {}) -> Plan {
   proved require can_be_booked(day)
-  claim is_valid(day, result.slots)
+  claim is_valid(day, result.slots) and is_valid(day, result.without_limits)
   claim if starting is some(given) and is_valid(day, given) {
     is_no_worse(score(day, limits, result.slots), score(day, limits, given))
   }
@@ -211,6 +213,18 @@ pub fn plan(day: Day, starting: List<Slot>?, limits: Limits = Limits {}) -> Plan
   claim if starting is none and limits == Limits {} { result.slots == result.without_limits }
   claim not is_gain(score(day, limits, result.slots), score(day, limits, result.without_limits))
 
+  // The desk never gets a template that misses a limit when one that keeps them all was at hand.
+  claim if keeps_every_limit(day, limits, result.without_limits) {
+    keeps_every_limit(day, limits, result.slots)
+  }
+
+  claim if starting is some(given)
+      and is_valid(day, given)
+      and keeps_every_limit(day, limits, given) {
+    keeps_every_limit(day, limits, result.slots)
+      and expected_cost(day, result.slots) <= expected_cost(day, given)
+  }
+
   // A poor starting template doesn't hold the search back, and a good one is improved on.
   claim if starting is none { result.slots == best_within(day, limits, best_attempt(day)) }
   claim not is_gain(
@@ -225,6 +239,11 @@ pub fn plan(day: Day, starting: List<Slot>?, limits: Limits = Limits {}) -> Plan
   fresh = best_within(day, limits, without_limits)
   if starting is some(given) and rules.find_breach(day, given) is none {
     improved = improve(day, given, limits)
+    proof worse_is_no_gain(
+      score(day, limits, improved),
+      score(day, limits, fresh),
+      score(day, limits, without_limits),
+    )
     if not is_gain(score(day, limits, improved), score(day, limits, fresh)) {
       return Plan { slots: improved, without_limits }
     }
