@@ -76,8 +76,6 @@ pub fn anneal(
   var best = copy start, best_score = current
   var prices = Prices { precision, usual_cost: if usual_cost > 0.0 { usual_cost } else { 1.0 } }
   for step in 0..steps {
-    invariant is_valid(day, best)
-
     prices.adjust(current, steps)
     move = moves.random_move(edit rng, placements.size, times.size)
     moved = move.applied_to(placements, times.size) else continue

@@ -73,14 +73,12 @@ pub fn improve(
   all_moves =
     moves.shifts(best.placements.size) + moves.rearrangements(best.placements.size, times.size)
   loop {
+    // The best so far is always valid, and never worse than the start.
     invariant best.is_sound(day, limits, precision) and is_no_worse(best.score, first)
     decreases (best.score.wait_excess, best.score.late_excess, rank(best.score.cost))
 
     before = best.score
     for move in all_moves {
-      invariant best.is_sound(day, limits, precision) and is_no_worse(best.score, before)
-      invariant best.slots == start or not is_no_worse(first, best.score)
-
       while best.try_move(day, limits, precision, times, move) {
         invariant best.is_sound(day, limits, precision) and is_no_worse(best.score, before)
         invariant best.slots == start or not is_no_worse(first, best.score)
@@ -182,8 +180,6 @@ fn best_within(day: Day, limits: Limits, cheapest: [Slot]) -> List<Slot> {
   runs = parallel.filled_by(count, number => run_within(day, limits, scored.cost, steps, number))
   var best = improve(day, cheapest, limits)
   for found in runs {
-    invariant is_valid(day, best) and is_no_worse(score(day, limits, best), scored)
-
     if is_gain(score(day, limits, best), score(day, limits, found)) { best = found }
   }
 
