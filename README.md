@@ -2,7 +2,8 @@
 
 Spaces a day's appointments for one dental chair, to cut the expected cost of waiting, idle chair
 time and overtime. It carries the whole distribution of delay from slot to slot, with no sampling,
-and shifts and swaps slots while the expected cost falls.
+and shifts and swaps slots while the expected cost falls. You can also set limits on waiting and on
+finishing late.
 
     stet build -o tmp/spacing
     tmp/spacing examples/tuesday.txt
@@ -40,7 +41,69 @@ minutes or less on nine days in ten.
 It's the expected cost that falls. The chance of finishing late is reported, but isn't part of that
 cost. `overtime-cost` prices each minute of work in lunch or after closing alike, so raising it can
 move work from lunch to the end of the day, and make finishing late more likely. If that chance is
-what you care about, try a few costs and compare the reports.
+what you care about, set a limit.
+
+## Limits
+
+Add any of these lines to the day file. Here, the day may finish late on 2% of days, a checkup may
+wait 10 minutes on nine days in ten, and any other visit 20.
+
+    late-limit 2%
+    wait-limit 20
+    wait-limit 10 checkup
+
+[examples/limits.txt](examples/limits.txt) has them, so you can try them on the day above:
+
+    cat examples/tuesday.txt examples/limits.txt | tmp/spacing -
+
+```text
+Start  Visit               Average wait  Half wait at most  9 in 10 at most  Wait limit
+08:00  checkup                      0.0                  0                0          10
+08:20  checkup                      3.4                  0               10          10
+08:40  root canal                   6.2                  5               15          20
+10:20  filling                      3.7                  0               20          20
+11:00  emergency (pinned)           7.4                  0               20          20
+11:40  checkup                      2.6                  0               10          10
+12:00  -- lunch --
+13:00  checkup                      0.0                  0                0          10
+13:20  checkup                      3.4                  0               10          10
+13:40  filling                      6.2                  5               15          20
+14:30  filling                      3.9                  0               15          20
+15:20  checkup                      3.2                  0               10          10
+15:40  filling                      6.2                  5               20          20
+
+                                 This template  Starting template  Without limits
+Chance of finishing after 17:00           1.9%              19.2%            2.5%
+Expected waiting, all patients            41.0               29.8            40.4
+Expected idle chair time                  70.9               94.7            60.0
+Expected overtime in lunch                 5.7                3.1             3.4
+Expected overtime after 17:00              0.2                2.7             0.3
+Expected cost                           135.48             147.49          115.28
+Wait limits                               kept             missed          missed
+Late limit                                kept             missed          missed
+
+Waits and other lengths are in minutes.
+```
+
+`Without limits` is the template that the same file gives with its limit and `slot` lines removed.
+So these limits raise the cost from 115.28 to 135.48. A slot with no wait limit shows `-`, and one
+that's over its limit has `missed` after it. A figure that's exactly at its limit keeps it.
+
+Templates compare by a score, which is these three in order. Lower is better, so the result may cost
+more than your starting template.
+
+1. The minutes by which slots exceed their wait limits, added up.
+2. The percentage points by which the chance of finishing late exceeds its limit, rounded up.
+3. The expected cost.
+
+**A tight limit can push work into lunch, or lengthen waits.** Only work after closing counts as
+finishing late, so a late limit can crowd the morning. A wait limit can make the day finish late
+more often, or move the waiting to visits that have a looser limit. Compare the whole of each column
+before you adopt a template.
+
+If the result misses a limit, the whole report is still printed, standard error says which limits it
+misses, and the exit code is 4. That means that the search found no template to keep them all,
+though one may exist.
 
 ## The day file
 
@@ -61,15 +124,20 @@ and `#` begins a comment, even in a name such as `crown #14`. Times are on the 2
 | `lengths 20:14 25:11` | The histogram: 14 visits took 20 minutes, and 11 took 25. Shares work as well as counts, and it can take several lines. |
 | `pin 11:00 emergency` | Optional. A slot that stays put. |
 | `slot 08:00 filling` | Optional. A slot of your starting template. The pins are part of it already. |
+| `late-limit 10%` | Optional. The highest chance of finishing after closing. |
+| `wait-limit 30` | Optional. The highest "9 in 10 at most" for any slot, pinned or not, from 0 to 1440 minutes. |
+| `wait-limit 10 root canal` | Optional. The same for one visit type. It replaces the general one, whether it's tighter or looser, and also works alone. |
 
 Give `-` as the file to read standard input. The exit code is 1 for a mistake in the file or a day
-that can't be booked, 2 for a wrong command line or an unreadable file, and 3 if output was lost. A
-starting template that breaks a rule is left out, with a warning. [NOTES.md](NOTES.md) has the
-assumptions behind the figures.
+that can't be booked, 2 for a wrong command line or an unreadable file, 3 if output was lost, and
+otherwise 4 if a limit is missed. A starting template that breaks a rule is left out, with a
+warning. [NOTES.md](NOTES.md) has the assumptions behind the figures.
 
 On four cores, a usual day with histograms in five-minute bars takes under a second. With a bar for
 every minute, 20 to 40 slots take a few seconds, or 15 on a one-minute grid. From about 80 slots it
-takes a minute or so, and hundreds aren't practical.
+takes a minute or so, and hundreds aren't practical. Limits make it take about two to five times as
+long, unless the template without them keeps them already. A full day of 21 slots then takes three
+seconds.
 
 ## How sure it is
 
@@ -78,7 +146,10 @@ takes a minute or so, and hundreds aren't practical.
 - It has exactly the requested number of each visit type.
 - Every start is on the grid, within the hours and not during lunch, and no two are the same.
 - Every pin is in it, with its time and its visit type.
-- Its expected cost is no higher than a valid starting template's.
+- It scores no worse than a valid starting template, or, to within a billionth of the cost, than the
+  template without limits.
+
+Those hold whatever the limits are, and the check for a day that can't be booked never sees them.
 
 **Also proved:**
 
@@ -86,13 +157,17 @@ takes a minute or so, and hundreds aren't practical.
   Cutting the file into lines and words, reading a time and matching a name are only tested.
 - The check for a day that can't be booked passes every day that has a valid template, unless a pin
   is given twice. Every day that it passes gets a valid first layout, and making that can't crash.
-- A valid starting template comes back unchanged unless the result costs less. The result is at
-  least as cheap as searching from that template, and, to within a billionth, as planning without
-  it.
+- A valid starting template comes back unchanged unless the result scores better. The result scores
+  at least as well as making single moves from that template, and, to within a billionth of the
+  cost, as planning without it.
+- If a valid starting template or the template without limits keeps every limit, so does the result.
+- A template's verdict is `kept` exactly when it keeps that limit, and a result that misses one
+  never exits with 0. Putting each verdict in its column, and marking the slots, are only tested.
 - Each run of the search ends, though the proof doesn't say how soon.
 
-In these proofs, the expected cost is whatever the program works it out to be. They don't say that
-it's right, or that the search finds a cheap template.
+In these proofs, the waits, the chance of finishing late, the expected cost and the amount by which
+a limit is missed are whatever the program works them out to be. The proofs don't say that those are
+right, or that the search finds a good template.
 
 **Checked at run time:** the search only accepts a move after checking the rules above, and that
 check is proved to accept just the valid templates. A move that fails it is skipped, and it's tested
@@ -103,12 +178,14 @@ that none does.
 - The waits, the cost and the chance of finishing late, both as worked out and as printed. They're
   compared with playing out every outcome of small generated days, minute by minute, and with a
   second model on days of up to 30 slots (24 for the printed page).
-- The rest of reading the file. Generated days of any hours, with up to 1,440 slots and pins, have
-  to read back as they were written, and smaller ones with any mix of line breaks or of spaces.
-- Printing the template, and the reasons that are given for a refusal.
+- The minutes and points by which a limit is missed, against the same two models.
+- The rest of reading the file, including its limits. Generated days of any hours, with up to 1,440
+  slots and pins, have to read back as they were written, and smaller ones with any mix of line
+  breaks or of spaces.
+- Printing the template, the reasons that are given for a refusal, and naming the missed limits.
 - That the search, the forecast and the report don't crash. So that a day which can be booked gets
   its template is proved as far as the first layout, and tested from there, on up to 69 slots.
-- That the same file gives the same template.
+- That the same file gives the same template, and that a result which is given back is unchanged.
 - That moving one slot, shifting a run of them by one start, or swapping two, doesn't improve the
   result. That's tried on small generated days, and on one of 21 slots.
 - How cheap the result is. The search is local, so a cheaper template may exist. On a few tiny days,
@@ -116,3 +193,7 @@ that none does.
   slots, it has to come within 1% of the cheapest template known, and within 0.3% on average. On
   96 days of one visit type, it has to come within 1% of searching from each way to share the visits
   around lunch and a pin.
+- How well the search keeps limits. On a few tiny days, it's compared with trying every template. On
+  the full day in [test/days/mixed.txt](test/days/mixed.txt), it has to keep `late-limit 10%` and
+  `wait-limit 30` for a cost of at most 370. With seven other sets of limits on those days, it has
+  to keep them all, within 3% of the lowest cost known.

@@ -58,7 +58,8 @@ write_full_day 61 | "$PROGRAM" - > out 2>&1 || code=$?
 [ "$code" = 1 ] || fail "expected exit code 1, and not $code"
 echo "spacing: the counts add up to 70, but the grid has room for 69" | diff - out
 
-# README.md shows what the example really prints.
+# README.md shows what the examples really print.
 project=$(dirname "$0")/..
 "$PROGRAM" "$project/examples/tuesday.txt" > out
+cat "$project/examples/tuesday.txt" "$project/examples/limits.txt" | "$PROGRAM" - >> out
 sed -n '/^Start  Visit/,/^Waits and other/p' "$project/README.md" | diff - out
