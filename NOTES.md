@@ -4,6 +4,12 @@
 
 The spec is a brief, so these were decided here. Each would change the templates that come out.
 
+- **What if the nearest grid time can't be booked?** The start still goes there, and the starting
+  template is left out with the reason, as if that time had been typed (rules 2 and 4). That's when
+  the time is in lunch, at or after closing, or taken by another slot. So on a 10-minute grid from
+  08:00, with lunch until 12:45, a 12:45 start goes to 12:40 and has to be retyped. Taking the
+  nearest free time instead would save the template, but could move a start much further.
+- **Is a pin that's off the grid moved too?** No, since a pin keeps its time (rule 3). It's refused.
 - **How many chairs?** One. Patients come on time or not at all, are seen in the order booked, and
   one visit's length says nothing about another's.
 - **May two slots share a start?** No, so the program never double-books to cover no-shows.
@@ -17,10 +23,6 @@ The spec is a brief, so these were decided here. Each would change the templates
   Overtime may be given too, and is otherwise 1.5 times the larger of those two.
 - **What if the starting template isn't valid?** The program says why, leaves it out, and still
   plans the day. A pin that can't be kept is an error.
-- **Does a tiny chance of finishing late keep `late-limit 0%`?** No. Other late limits allow a
-  trillionth for rounding error, but rounding never turns no chance into some, so 0% means never.
-- **What if the starting template and the one without limits cost the same but for rounding?** The
-  starting template stays. Costs within a billionth of each other count as equal, in rule 5 too.
 
 ## Rules that must always hold
 
@@ -28,10 +30,10 @@ The spec is a brief, so these were decided here. Each would change the templates
 2. Every start is on the booking grid, while we're open, and never during lunch.
 3. A slot that I pinned keeps its time and its visit type.
 4. No two patients are booked for the same time.
-5. The result never scores worse than my starting template, if that was valid, or than the template
-   without limits. So if either keeps every limit, the result does. Templates compare by the minutes
-   over their wait limits, added up, then by the percentage points over the late limit, rounded up,
-   and then by expected cost.
+5. The result never scores worse than my starting template, if that's valid once its starts are
+   moved to the grid, or than the template without limits. So if either keeps every limit, the
+   result does. Templates compare by the minutes over their wait limits, added up, then by the
+   percentage points over the late limit, rounded up, and then by expected cost.
 6. The waits, the cost and the chance of finishing late are what my histograms and no-show rates
    imply for the template that's printed.
 7. If my visits can be booked at all, I get a template. If they can't, or I mistyped something, I'm
@@ -39,12 +41,24 @@ The spec is a brief, so these were decided here. Each would change the templates
 8. The report says `kept` exactly when that template keeps the limit, and a result that misses one
    never exits with 0.
 9. No limit changes my counts, moves a pin, books a forbidden start or gets a bookable day refused.
+10. A start is never moved to the grid without telling me.
+11. A start that's on the grid is read as I typed it, so a file with only those has no moves.
 
 ## Other rules that a user would notice
 
 - The same file always gives the same template.
 - A starting template is only changed for a better score, never for an equal one. So a result that's
   given back as the starting template comes out unchanged.
+- A start that's moved onto a pin of its own visit type is that pin, like a `slot` line that repeats
+  it.
+- A start isn't moved to a grid time after 24:00. It stays off the grid, so the template's left out.
+- Moves are told before any warning that the starting template was left out. A file that's refused
+  has no moves.
+- If the starting template and the one without limits cost the same but for rounding, the starting
+  template stays. Costs within a billionth of each other count as equal, in rule 5 too.
+- `late-limit 0%` means never, so any chance of finishing late misses it. Other late limits allow a
+  trillionth for rounding error.
+- Words after a wait limit's number name a visit type, so `wait-limit 30 minutes` is a mistake.
 - Finishing late has no price of its own, so only `late-limit` holds its chance down.
 - No day is refused for its size, however long it takes to plan.
 - If the template without limits already keeps them, it's the result, unless the starting template
