@@ -1,0 +1,32 @@
+import ./day { Span }
+import ./samples { short_day }
+
+fn at(hour: Int, minute: Int) -> Time { hour * 60 + minute }
+
+test "a start goes to the nearest grid time, and from halfway to the earlier one" {
+  hours = short_day().hours
+  expect moved_start(hours, at(11, each(10..=15))) == at(11, 10)
+  expect moved_start(hours, at(11, each(16..=20))) == at(11, 20)
+}
+
+test "the grid counts from opening in the afternoon too, and an odd one has no halfway" {
+  hours = Hours { ..short_day().hours, grid: 25 }
+  expect moved_start(hours, at(13, each(0, 17))) == at(13, 5)
+  expect moved_start(hours, at(13, 18)) == at(13, 30)
+}
+
+test "a start outside the hours or during lunch isn't moved" {
+  start = each(at(10, 58), at(12, 0), at(12, 2), at(12, 58), at(14, 0), at(14, 2))
+  expect moved_start(Hours { ..short_day().hours, grid: each(10, 25) }, start) == start
+}
+
+test "the nearest grid time may be one that can't be booked" {
+  expect moved_start(short_day().hours, at(11, 58)) == at(12, 0)
+  expect moved_start(short_day().hours, at(13, 58)) == at(14, 0)
+}
+
+test "a start is moved as far as midnight, and no further" {
+  open = Span { from: 0, until: at(24, 0) }
+  expect moved_start(Hours { open, lunch: none, grid: 10 }, at(23, 59)) == at(24, 0)
+  expect moved_start(Hours { open, lunch: none, grid: 50 }, at(23, 59)) == at(23, 59)
+}
