@@ -4,10 +4,20 @@ import ./day {
   Bar, Chance, Costs, Day, Hours, Limits, Minutes, Slot, Span, Time, VisitLimit, VisitType,
   WaitLimit, Weight,
 }
+import ./grid { moved_start }
 import ./values
 
+// A slot line whose start was off the grid.
+pub data MovedStart { line: Int, typed: Time, start: Time }
+
 // `starting` is the starting template, earliest first and with the pins in it. It may be invalid.
-pub data DayFile { day: Day, starting: List<Slot>?, limits: Limits = Limits {} }
+// `moved` lists the starts in it that aren't as they were typed, in the order of the file.
+pub data DayFile {
+  day: Day,
+  starting: List<Slot>?,
+  moved: List<MovedStart> = [],
+  limits: Limits = Limits {},
+}
 
 // `line` is none if the mistake isn't on any one line.
 pub data Mistake { line: Int?, message: Text }
@@ -199,11 +209,22 @@ fn Draft.finish_slot(self, slot: SlotDraft) -> Slot {
 }
 
 // A pin belongs to the starting template, whether or not a slot line repeats it.
-fn Draft.finish_starting(self, pins: [Slot]) -> List<Slot>? {
+fn Draft.finish_starting(self, hours: Hours, pins: [Slot]) -> List<Slot>? {
   if @slots.is_empty() { return none }
-  var slots = @slots.map(slot => @finish_slot(slot))
+  var slots =
+    @slots.map(slot => Slot { ..@finish_slot(slot), start: moved_start(hours, slot.start) })
   for pin in pins { slots.push_unique(pin) }
   slots.sorted_by(slot => slot.start)
+}
+
+fn Draft.moved_starts(self, hours: Hours) -> List<MovedStart> {
+  @slots
+    .map(slot => MovedStart {
+      line: slot.line,
+      typed: slot.start,
+      start: moved_start(hours, slot.start),
+    })
+    .filter(moved => moved.start != moved.typed)
 }
 
 fn Draft.finish_limits(self) -> Limits {
@@ -232,7 +253,8 @@ fn Draft.finish(self) -> DayFile {
 
   DayFile {
     day: Day { hours, costs, visits, pins },
-    starting: @finish_starting(pins),
+    starting: @finish_starting(hours, pins),
+    moved: @moved_starts(hours),
     limits: @finish_limits(),
   }
 }

@@ -35,15 +35,21 @@ fn check_limits(day: Day, limits: Limits, slots: [Slot]) {
   }
 }
 
+fn tell_move(moved: day_file.MovedStart) {
+  Log.line("spacing: {system.unquoted_line(report.moved_text(moved))}")
+}
+
 fn run(options: Options) {
   text = read_text(options.file)
-  day_file.DayFile { day, starting, limits } = day_file.parse(text) catch e {
+  day_file.DayFile { day, starting, moved, limits } = day_file.parse(text) catch e {
     fail Failure.bad_day(if e.line is some(line) { "line {line}: {e.message}" } else { e.message })
   }
 
   if layout.find_obstacle(day) is some(obstacle) {
     fail Failure.bad_day(report.obstacle_text(day, obstacle))
   }
+
+  for start in moved { tell_move(start) }
 
   if starting is some(given) and rules.find_breach(day, given) is some(breach) {
     reason = system.unquoted_line(report.breach_text(day, breach))

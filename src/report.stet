@@ -1,6 +1,7 @@
 // Words the results, and the reasons for refusing a day, for the front desk.
 import unicode
 import ./day { Day, Limits, Slot, clock_text }
+import ./day_file { MovedStart }
 import ./forecast { Wait }
 import ./layout { Obstacle }
 import ./rules { Breach }
@@ -39,6 +40,11 @@ pub fn obstacle_text(day: Day, obstacle: Obstacle) -> Text {
       "the counts add up to {requested}, but the grid has room for {room}"
     }
   }
+}
+
+pub fn moved_text(moved: MovedStart) -> Text {
+  (typed, start) = (clock_text(moved.typed), clock_text(moved.start))
+  "line {moved.line}: {typed} was moved to {start}, the nearest time on the grid"
 }
 
 // A chance is only printed as 0% or 100% if it's that to within rounding error.
