@@ -1,6 +1,7 @@
 // These tests run the real main on a simulated machine.
+import random
 import server/scenarios { CommandResult, run_command }
-import ./day { Day, Limits, Slot }
+import ./day { Day, Hours, Limits, Slot }
 import ./model { Figures }
 import ./samples { Sketch, clock, file_text, large_day, limits_text, random_limits }
 
@@ -144,6 +145,89 @@ test "an invalid starting template is left out with a warning" with scenarios {
       stdout: run_with_starting("").stdout,
       stderr: "spacing: the starting template was left out: {reason}\n",
     }
+  })
+}
+
+fn move_note(line: Int, typed: Str, start: Str) -> Text {
+  "spacing: line {line}: {typed} was moved to {start}, the nearest time on the grid\n"
+}
+
+test "a move to a time that can't be booked is told, and the template is left out" with scenarios {
+  (typed, start, reason) = each(
+    ("11:58", "12:00", "12:00 is during lunch"),
+    ("13:58", "14:00", "14:00 is outside the day's hours"),
+    ("11:03", "11:00", "counting pins, it has more than one slot at 11:00"),
+    ("13:03", "13:00", "counting pins, it has more than one slot at 13:00"),
+  )
+  with_tool(() => {
+    expect run_with_starting("slot 11:00 checkup\nslot {typed} checkup") == CommandResult {
+      stdout: run_with_starting("").stdout,
+      stderr: move_note(16, typed, start)
+        + "spacing: the starting template was left out: {reason}\n",
+    }
+  })
+}
+
+test "a start that's moved onto a pin of its own type is that pin" with scenarios {
+  with_tool(() => {
+    expect run_with_starting("slot 11:00 checkup\nslot 11:30 checkup\nslot 13:05 filling")
+      == CommandResult { stdout: compared_report, stderr: move_note(17, "13:05", "13:00") }
+  })
+}
+
+test "a pin isn't moved, even if a slot line repeats it" with scenarios {
+  with_tool(() => {
+    expect run_with_starting("slot 11:00 checkup\nslot 11:35 checkup\npin 11:35 checkup")
+      == refusal("a pin can't be kept: 11:35 isn't on the 10-minute grid from 11:00")
+  })
+}
+
+test "a start whose nearest grid time is after midnight stays off the grid" with scenarios {
+  day = "hours 23:00-24:00\ngrid 35\nwaiting-cost 1\nidle-cost 1\nvisit a\ncount 1\nlengths 5:1"
+  reason = "23:59 isn't on the 35-minute grid from 23:00"
+  with_tool(() => {
+    expect run_command("-", input: "{day}\nslot 23:59 a") == CommandResult {
+      stdout: run_command("-", input: day).stdout,
+      stderr: "spacing: the starting template was left out: {reason}\n",
+    }
+  })
+}
+
+// Moves a start by hand, by trying each grid time from opening until one is no nearer.
+fn retyped(hours: Hours, typed: Int) -> Int {
+  if typed < hours.open.from or typed >= hours.open.until { return typed }
+  if hours.lunch is some(lunch) and lunch.from <= typed < lunch.until { return typed }
+
+  var time: Int = hours.open.from
+  while (time + hours.grid - typed).abs() < (time - typed).abs() { time += hours.grid }
+  if time > 24 * 60 { typed } else { time }
+}
+
+// Some starts stay, some are a little off, and some go as far as a neighbor, lunch or closing.
+test "a file gives what it would with its starts retyped, and tells of each that differs" (
+  sketch: Sketch,
+  seed: u32,
+) with scenarios {
+  (day, template) = sketch.day_and_template()
+  var rng = random.new(seed), notes = ""
+  var as_typed = file_text(day, []) + limits_text(day, random_limits(seed, day))
+  var by_hand = copy as_typed
+  for slot in rng.sample(template, template.size) {
+    reach = [0, day.hours.grid / 2, day.hours.grid][rng.below(3)]
+    typed = (slot.start + rng.between(-reach, reach)).clamp(0, 24 * 60)
+    start = retyped(day.hours, typed)
+    as_typed.add("slot {clock(typed)} {day.visits[slot.visit].name}\n")
+    by_hand.add("slot {clock(start)} {day.visits[slot.visit].name}\n")
+    if start != typed {
+      notes.add(move_note(as_typed.lines().size, clock(typed), clock(start)))
+    }
+  }
+
+  with_tool(() => {
+    expected = run_command("-", input: by_hand)
+    expect not expected.stderr.contains("was moved")
+    expect run_command("-", input: as_typed)
+      == CommandResult { ..expected, stderr: notes + expected.stderr }
   })
 }
 

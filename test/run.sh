@@ -58,6 +58,21 @@ write_full_day 61 | "$PROGRAM" - > out 2>&1 || code=$?
 [ "$code" = 1 ] || fail "expected exit code 1, and not $code"
 echo "spacing: the counts add up to 70, but the grid has room for 69" | diff - out
 
+# The largest template that can be off the grid has 720 starts, and every move is told. They're all
+# pinned at the times that they move to, which spares the search.
+awk 'BEGIN {
+  print "hours 00:00-24:00\ngrid 2\nwaiting-cost 1\nidle-cost 1\nvisit a\ncount 720\nlengths 2:1"
+  for (t = 0; t < 1440; t += 2) {
+    typed = sprintf("%02d:%02d", t / 60, t % 60 + 1)
+    start = sprintf("%02d:%02d", t / 60, t % 60)
+    print "pin " start " a\nslot " typed " a"
+    printf "spacing: line %d: %s was moved to %s, ", t + 9, typed, start > "moves"
+    print "the nearest time on the grid" > "moves"
+  }
+}' | "$PROGRAM" - > out 2> told
+grep -q 'Starting template' out || fail "the moved starts weren't accepted as a starting template"
+diff moves told
+
 # README.md shows what the examples really print.
 project=$(dirname "$0")/..
 "$PROGRAM" "$project/examples/tuesday.txt" > out
