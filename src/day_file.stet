@@ -4,7 +4,7 @@ import ./day {
   Bar, Chance, Costs, Day, Hours, Limits, Minutes, Slot, Span, Time, VisitLimit, VisitType,
   WaitLimit, Weight,
 }
-import ./grid { moved_start }
+import ./grid { is_on_grid, moved_start }
 import ./values
 
 // A slot line whose start was off the grid.
@@ -140,6 +140,8 @@ fn Draft.add_wait_limit(edit self, line: Int, text: Str) {
 fn Draft.add_line(edit self, line: Int, keyword: Keyword, text: Str) {
   claim if succeeds and keyword is not :pin { @pins == old @pins }
   claim if succeeds and keyword is :pin { @pins == old @pins + [read_slot(line, text)] }
+  claim if succeeds and keyword is not :slot { @slots == old @slots }
+  claim if succeeds and keyword is :slot { @slots == old @slots + [read_slot(line, text)] }
 
   match keyword {
     :hours => set_once(edit @open, values.span(text))
@@ -210,6 +212,10 @@ fn Draft.finish_slot(self, slot: SlotDraft) -> Slot {
 
 // A pin belongs to the starting template, whether or not a slot line repeats it.
 fn Draft.finish_starting(self, hours: Hours, pins: [Slot]) -> List<Slot>? {
+  claim if succeeds {
+    every slot in @slots { has_start(result, moved_start(hours, slot.start)) }
+  }
+
   if @slots.is_empty() { return none }
   var slots =
     @slots.map(slot => Slot { ..@finish_slot(slot), start: moved_start(hours, slot.start) })
@@ -238,6 +244,17 @@ fn Draft.finish_limits(self) -> Limits {
 fn Draft.finish(self) -> DayFile {
   claim if succeeds {
     every pin in @pins { has_pin(result.day, pin.start, pin.name) }
+  }
+
+  claim if succeeds {
+    every slot in @slots { is_kept_or_listed(result, slot.line, slot.start) }
+  }
+
+  claim if succeeds {
+    every moved in result.moved {
+      not is_on_grid(result.day.hours, moved.typed)
+        and any slot in @slots { slot.line == moved.line and slot.start == moved.typed }
+    }
   }
 
   hours = @finish_hours()
@@ -270,6 +287,26 @@ fn pin_on(line: Str) -> (Time, Str)? {
   (values.time(time) catch _ { return none }, name)
 }
 
+// Returns the time on a slot line, and none for any other line.
+fn start_on(line: Str) -> Time? {
+  (word, rest) = cut_line(line)
+  if not "slot".equals_no_case_ascii(word) { return none }
+  values.time(cut_word(rest).0) catch _ { return none }
+}
+
+spec fn has_start(starting: List<Slot>?, start: Int) -> Bool {
+  starting is some(slots) and any slot in slots { slot.start == start }
+}
+
+// The starting template has this line's start, and if that isn't as typed, the move is listed.
+spec fn is_kept_or_listed(file: DayFile, line: Int, typed: Time) -> Bool {
+  start = moved_start(file.day.hours, typed)
+  has_start(file.starting, start)
+    and (start == typed or any moved in file.moved {
+      moved.line == line and moved.typed == typed and moved.start == start
+    })
+}
+
 spec fn has_pin(day: Day, start: Int, name: Str) -> Bool {
   any pin in day.pins {
     pin.start == start
@@ -299,12 +336,37 @@ fn parse_lines(lines: [Text]) -> DayFile {
     }
   }
 
+  // No start is lost or moved in silence, and only a slot line that's off the grid has a move.
+  claim if succeeds {
+    every at, line in lines {
+      if start_on(line) is some(typed) { is_kept_or_listed(result, at + 1, typed) }
+    }
+  }
+
+  claim if succeeds {
+    every moved in result.moved {
+      1 <= moved.line <= lines.size
+        and start_on(lines[moved.line - 1]) == moved.typed
+        and not is_on_grid(result.day.hours, moved.typed)
+    }
+  }
+
   var draft = Draft {}
   for index, whole_line in lines {
     invariant every done in lines[..index] {
       if pin_on(done) is some((start, name)) {
         any pin in draft.pins { pin.start == start and pin.name == name }
       }
+    }
+
+    invariant every at in 0..index {
+      if start_on(lines[at]) is some(typed) {
+        any slot in draft.slots { slot.line == at + 1 and slot.start == typed }
+      }
+    }
+
+    invariant every slot in draft.slots {
+      1 <= slot.line <= index and start_on(lines[slot.line - 1]) == slot.start
     }
 
     line = index + 1

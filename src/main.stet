@@ -36,10 +36,19 @@ fn check_limits(day: Day, limits: Limits, slots: [Slot]) {
 }
 
 fn tell_move(moved: day_file.MovedStart) {
+  claim Log.line.calls.size == 1
+
   Log.line("spacing: {system.unquoted_line(report.moved_text(moved))}")
 }
 
 fn run(options: Options) {
+  // The starting template isn't used until each of its moves has been told.
+  claim before search.plan(_, given) {
+    last day_file.parse returned file
+      and given == file.starting
+      and every moved in file.moved { tell_move(moved) returned _ }
+  }
+
   text = read_text(options.file)
   day_file.DayFile { day, starting, moved, limits } = day_file.parse(text) catch e {
     fail Failure.bad_day(if e.line is some(line) { "line {line}: {e.message}" } else { e.message })
