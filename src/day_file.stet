@@ -262,6 +262,8 @@ fn Draft.finish(self) -> DayFile {
   if @visits.is_empty() { fail missing(:visit) }
   visits = @visits.map(visit => visit.finish())
   pins = @pins.map(pin => @finish_slot(pin))
+
+  // Each pin has the time of its line, and finishing the visit types keeps their names and order.
   prove every at in 0..pins.size {
     pins[at].start == @pins[at].start
       and pins[at].visit < visits.size
