@@ -123,7 +123,7 @@ and `#` begins a comment, even in a name such as `crown #14`. Times are on the 2
 | `no-show 10%` | How often the patient doesn't come. If left out, 0%. |
 | `lengths 20:14 25:11` | The histogram: 14 visits took 20 minutes, and 11 took 25. Shares work as well as counts, and it can take several lines. |
 | `pin 11:00 emergency` | Optional. A slot that stays put. |
-| `slot 08:00 filling` | Optional. A slot of your starting template. The pins are part of it already. |
+| `slot 08:00 filling` | Optional. A slot of your starting template, moved to the grid if it's off it. The pins are part of it already. |
 | `late-limit 10%` | Optional. The highest chance of finishing after closing. |
 | `wait-limit 30` | Optional. The highest "9 in 10 at most" for any slot, pinned or not, from 0 to 1440 minutes. |
 | `wait-limit 10 root canal` | Optional. The same for one visit type. It replaces the general one, whether it's tighter or looser, and also works alone. |
@@ -138,6 +138,28 @@ every minute, 20 to 40 slots take a few seconds, or 15 on a one-minute grid. Fro
 takes a minute or so, and hundreds aren't practical. Limits make it take about two to five times as
 long, unless the template without them keeps them already. A full day of 21 slots then takes three
 seconds.
+
+## Starts that are off the grid
+
+You can try another grid without retyping your starting template. If a `slot` line's start is within
+the hours and outside lunch, but off the grid, it's moved to the nearest grid time. Exactly halfway
+goes to the earlier one, so on a 10-minute grid from 08:00, 08:15 becomes 08:10 and 08:16 becomes
+08:20. The grid counts from opening, in the afternoon too.
+
+Standard error has a line for each move, in the order of the file. A move doesn't change the exit
+code.
+
+    spacing: line 12: 08:15 was moved to 08:10, the nearest time on the grid
+
+With its starts moved, that's your starting template. The `Starting template` column has the figures
+and verdicts for the moved times, and the template is only changed for a better score.
+
+- A start that's typed outside the hours or during lunch isn't moved, so the starting template is
+  left out, with a warning.
+- It's also left out if a start's nearest grid time is in lunch, at or after closing, or taken by
+  another slot. On that grid, 11:58 becomes 12:00, which won't do if lunch begins then. Retype that
+  start.
+- A pin is never moved. One that's off the grid is a mistake.
 
 ## How sure it is
 
@@ -155,6 +177,12 @@ Those hold whatever the limits are, and the check for a day that can't be booked
 
 - Every `pin` line of a file that's accepted becomes a pin of the day, with its time and visit type.
   Cutting the file into lines and words, reading a time and matching a name are only tested.
+- A `slot` line's start that's within the hours and outside lunch goes to the nearest grid time, or
+  the earlier of two, unless that's after midnight. Any other start stays as it was typed, and so
+  does one that's on the grid.
+- The starting template has a slot at each of those times. If one isn't as it was typed, a line is
+  written to standard error for that move before the day is planned. Only a start that's off the
+  grid has a move. The lines' words and order, and the slots' visit types, are only tested.
 - The check for a day that can't be booked passes every day that has a valid template, unless a pin
   is given twice. Every day that it passes gets a valid first layout, and making that can't crash.
 - A valid starting template comes back unchanged unless the result scores better. The result scores
@@ -182,6 +210,8 @@ that none does.
 - The rest of reading the file, including its limits. Generated days of any hours, with up to 1,440
   slots and pins, have to read back as they were written, and smaller ones with any mix of line
   breaks or of spaces.
+- That a file with starts off the grid gives the same report, warnings and exit code as it does with
+  them retyped by hand, apart from the lines about the moves. That's tried on small generated days.
 - Printing the template, the reasons that are given for a refusal, and naming the missed limits.
 - That the search, the forecast and the report don't crash. So that a day which can be booked gets
   its template is proved as far as the first layout, and tested from there, on up to 69 slots.
