@@ -163,43 +163,47 @@ and verdicts for the moved times, and the template is only changed for a better 
 
 ## How sure it is
 
-**Proved,** for the day as it was read, of every template that reaches the report:
+The proofs take the waits, the chance of finishing late, the expected cost and the amount by which a
+limit is missed as the program works them out. They don't say that those figures are right, or that
+the search finds a good template. Printing is only tested, and so is reading the file, apart from
+what's said here of `pin` and `slot` lines.
+
+**Proved of the result,** whatever the limits are:
 
 - It has exactly the requested number of each visit type.
 - Every start is on the grid, within the hours and not during lunch, and no two are the same.
 - Every pin is in it, with its time and its visit type.
-- It scores no worse than a valid starting template, or, to within a billionth of the cost, than the
-  template without limits.
+- If your starting template is valid, the result is either that template or one that scores better.
+- It scores no worse than the template without limits, and no worse than you'd get with no starting
+  template. Here, costs within a billionth of each other count as equal.
+- If a valid starting template or the template without limits keeps every limit, so does the result.
+- If it misses a limit, the exit code isn't 0.
 
-Those hold whatever the limits are, and the check for a day that can't be booked never sees them.
+**Proved of your `pin` and `slot` lines,** once their words, times and names have been read:
 
-**Also proved:**
-
-- Every `pin` line of a file that's accepted becomes a pin of the day, with its time and visit type.
-  Cutting the file into lines and words, reading a time and matching a name are only tested.
+- Every `pin` line becomes a pin, with its time and visit type.
 - A `slot` line's start that's within the hours and outside lunch goes to the nearest grid time, or
   the earlier of two, unless that's after midnight. Any other start stays as it was typed, and so
   does one that's on the grid.
-- The starting template has a slot at each of those times. If one isn't as it was typed, a line is
-  written to standard error for that move before the day is planned. Only a start that's off the
-  grid has a move. The lines' words and order, and the slots' visit types, are only tested.
-- The check for a day that can't be booked passes every day that has a valid template, unless a pin
-  is given twice. Every day that it passes gets a valid first layout, and making that can't crash.
-- A valid starting template comes back unchanged unless the result scores better. The result scores
-  at least as well as making single moves from that template, and, to within a billionth of the
-  cost, as planning without it.
-- If a valid starting template or the template without limits keeps every limit, so does the result.
-- A template's verdict is `kept` exactly when it keeps that limit, and a result that misses one
-  never exits with 0. Putting each verdict in its column, and marking the slots, are only tested.
+- The starting template has a slot at each of those times. That the slots have the visit types that
+  you typed, and that none is added or lost, is only tested.
+- Before the day is planned, a line is sent to standard error for each start that was moved. What
+  the lines say, and their order, are only tested. If standard error can't be written, as on a full
+  disk, they're lost and the exit code doesn't show it.
+
+**Also proved:**
+
+- A day that has a valid template is never refused as one that can't be booked, unless a pin is
+  given twice. Limits play no part in that.
+- Any day that isn't refused gets a valid template for the search to begin from, and making that
+  can't crash.
+- A template's verdict is `kept` exactly when it keeps that limit. Putting each verdict in its
+  column, and marking the slots, are only tested.
 - Each run of the search ends, though the proof doesn't say how soon.
 
-In these proofs, the waits, the chance of finishing late, the expected cost and the amount by which
-a limit is missed are whatever the program works them out to be. The proofs don't say that those are
-right, or that the search finds a good template.
-
-**Checked at run time:** the search only accepts a move after checking the rules above, and that
-check is proved to accept just the valid templates. A move that fails it is skipped, and it's tested
-that none does.
+**Checked at run time:** before the search keeps a better template, it checks the counts, the starts
+and the pins. That check is proved to pass just the valid templates. A template that fails it is
+skipped, and it's tested that none does.
 
 **Only tested:**
 
@@ -214,7 +218,7 @@ that none does.
   them retyped by hand, apart from the lines about the moves. That's tried on small generated days.
 - Printing the template, the reasons that are given for a refusal, and naming the missed limits.
 - That the search, the forecast and the report don't crash. So that a day which can be booked gets
-  its template is proved as far as the first layout, and tested from there, on up to 69 slots.
+  its template is proved up to where the search begins, and tested from there, on up to 69 slots.
 - That the same file gives the same template, and that a result which is given back is unchanged.
 - That moving one slot, shifting a run of them by one start, or swapping two, doesn't improve the
   result. That's tried on small generated days, and on one of 21 slots.
