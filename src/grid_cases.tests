@@ -239,3 +239,170 @@ test "a start before opening isn't moved" with scenarios {
     """
   expect_run(day, page, ["the starting template was left out: 07:58 is outside the day's hours"])
 }
+
+test "a start at the end of lunch moves later, and the template is kept" with scenarios {
+  day = """
+    hours 11:00-13:40
+    lunch 12:00-12:45
+    grid 10
+    waiting-cost 1
+    idle-cost 2
+    visit exam
+    count 3
+    lengths 10:2 20:3
+    visit filling
+    count 1
+    lengths 30:3 40:2
+    slot 11:00 exam
+    slot 11:15 exam
+    slot 12:45 filling
+    slot 13:15 exam
+    """
+  page = """
+    Start  Visit        Average wait  Half wait at most  9 in 10 at most
+    11:00  exam                  0.0                  0                0
+    11:20  exam                  0.0                  0                0
+    11:40  exam                  0.0                  0                0
+    12:00  -- lunch --
+    12:50  filling               0.0                  0                0
+
+                                     This template  Starting template
+    Chance of finishing after 13:40           0.0%              24.0%
+    Expected waiting, all patients             0.0               20.0
+    Expected idle chair time                  17.0               33.0
+    Expected overtime in lunch                 0.0                0.0
+    Expected overtime after 13:40              0.0                2.4
+    Expected cost                            34.00              93.20
+
+    Waits and other lengths are in minutes.
+
+    """
+  expect_run(day, page, [
+    "line 13: 11:15 was moved to 11:10, the nearest time on the grid",
+    "line 14: 12:45 was moved to 12:50, the nearest time on the grid",
+    "line 15: 13:15 was moved to 13:10, the nearest time on the grid",
+  ])
+}
+
+test "starts move away from lunch and closing" with scenarios {
+  day = """
+    hours 08:00-17:00
+    lunch 12:00-12:41
+    grid 10
+    waiting-cost 1
+    idle-cost 0
+    visit exam
+    count 3
+    lengths 10:1
+    slot 11:58 exam
+    slot 12:41 exam
+    slot 16:58 exam
+    """
+  page = """
+    Start  Visit        Average wait  Half wait at most  9 in 10 at most
+    11:50  exam                  0.0                  0                0
+    12:00  -- lunch --
+    12:50  exam                  0.0                  0                0
+    16:50  exam                  0.0                  0                0
+
+                                     This template  Starting template
+    Chance of finishing after 17:00           0.0%               0.0%
+    Expected waiting, all patients             0.0                0.0
+    Expected idle chair time                 469.0              469.0
+    Expected overtime in lunch                 0.0                0.0
+    Expected overtime after 17:00              0.0                0.0
+    Expected cost                             0.00               0.00
+
+    Waits and other lengths are in minutes.
+
+    """
+  expect_run(day, page, [
+    "line 9: 11:58 was moved to 11:50, the nearest time on the grid",
+    "line 10: 12:41 was moved to 12:50, the nearest time on the grid",
+    "line 11: 16:58 was moved to 16:50, the nearest time on the grid",
+  ])
+}
+
+test "a day that ends at midnight is no different" with scenarios {
+  day = """
+    hours 22:00-24:00
+    grid 25
+    waiting-cost 1
+    idle-cost 0
+    visit exam
+    count 2
+    lengths 10:1
+    slot 22:25 exam
+    slot 23:58 exam
+    """
+  page = """
+    Start  Visit  Average wait  Half wait at most  9 in 10 at most
+    22:25  exam            0.0                  0                0
+    23:40  exam            0.0                  0                0
+
+                                     This template  Starting template
+    Chance of finishing after 24:00           0.0%               0.0%
+    Expected waiting, all patients             0.0                0.0
+    Expected idle chair time                  90.0               90.0
+    Expected overtime in lunch                 0.0                0.0
+    Expected overtime after 24:00              0.0                0.0
+    Expected cost                             0.00               0.00
+
+    Waits and other lengths are in minutes.
+
+    """
+  expect_run(day, page, ["line 9: 23:58 was moved to 23:40, the nearest time on the grid"])
+}
+
+test "two starts that land on one time get the template left out" with scenarios {
+  day = """
+    hours 11:00-13:40
+    lunch 12:00-12:45
+    grid 10
+    waiting-cost 1
+    idle-cost 2
+    visit exam
+    count 2
+    lengths 10:2 20:3
+    slot 12:45 exam
+    slot 12:50 exam
+    """
+  page = """
+    Start  Visit        Average wait  Half wait at most  9 in 10 at most
+    11:00  exam                  0.0                  0                0
+    11:10  exam                  6.0                 10               10
+    12:00  -- lunch --
+
+    Chance of finishing after 13:40  0.0%
+    Expected waiting, all patients    6.0
+    Expected idle chair time          0.0
+    Expected overtime in lunch        0.0
+    Expected overtime after 13:40     0.0
+    Expected cost                    6.00
+
+    Waits and other lengths are in minutes.
+
+    """
+  expect_run(day, page, [
+    "line 9: 12:45 was moved to 12:50, the nearest time on the grid",
+    "the starting template was left out: counting pins, it has more than one slot at 12:50",
+  ])
+}
+
+test "a pin at the end of lunch is refused if it's off the grid" with scenarios {
+  day = """
+    hours 11:00-13:40
+    lunch 12:00-12:45
+    grid 10
+    waiting-cost 1
+    idle-cost 2
+    visit exam
+    count 2
+    lengths 10:2 20:3
+    pin 12:45 exam
+    """
+  stderr = "spacing: a pin can't be kept: 12:45 isn't on the 10-minute grid from 11:00\n"
+  scenarios.run(main.main, autostart: false, () => {
+    expect run_command("-", input: day) == CommandResult { exit_code: 1, stderr }
+  })
+}
