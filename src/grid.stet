@@ -1,6 +1,6 @@
 // Moves the starts of a starting template onto the booking grid.
 import ./day { Hours, Time, minutes_per_day }
-import ./rules
+import ./rules { is_bookable }
 
 spec fn is_working_time(hours: Hours, time: Int) -> Bool {
   hours.open.from <= time < hours.open.until
@@ -11,9 +11,9 @@ pub spec fn is_on_grid(hours: Hours, time: Int) -> Bool {
   (time - hours.open.from) % hours.grid == 0
 }
 
-// A grid time less than half a step away, or exactly half a step earlier.
-spec fn is_nearest(hours: Hours, start: Int, time: Int) -> Bool {
-  is_on_grid(hours, time) and -hours.grid <= 2 * (time - start) < hours.grid
+// Whether `one` is nearer to the start than `other` is, or else as near and no later.
+spec fn is_preferred(start: Int, one: Int, other: Int) -> Bool {
+  ((one - start).abs(), one) <= ((other - start).abs(), other)
 }
 
 // Returns the nearest grid time if the start's only fault is that it's off the grid, and otherwise
@@ -21,16 +21,14 @@ spec fn is_nearest(hours: Hours, start: Int, time: Int) -> Bool {
 // checked.
 pub fn moved_start(hours: Hours, start: Time) -> Time {
   claim if is_on_grid(hours, start) or not is_working_time(hours, start) { result == start }
-  claim result == start or is_nearest(hours, start, result)
   claim every time in 0..=minutes_per_day {
-    if is_working_time(hours, start) and is_nearest(hours, start, time) { result == time }
+    if is_working_time(hours, start) and is_bookable(hours, time) {
+      is_bookable(hours, result) and is_preferred(start, result, time)
+    }
   }
 
-  // No move books a patient before opening, or further off than any other grid time would.
-  claim result == start or result >= hours.open.from
-  claim every time in 0..=minutes_per_day {
-    if is_on_grid(hours, time) { (result - start).abs() <= (time - start).abs() }
-  }
+  // No move books a patient during lunch, outside the hours or off the grid.
+  claim result == start or is_bookable(hours, result)
 
   if rules.start_breach(hours, start) is not some(:off_grid(_)) { return start }
 

@@ -193,14 +193,12 @@ test "a start whose nearest grid time is after midnight stays off the grid" with
   })
 }
 
-// Moves a start by hand, by trying each grid time from opening until one is no nearer.
+// Moves a start by hand, by trying every time that can be booked.
 fn retyped(hours: Hours, typed: Int) -> Int {
   if typed < hours.open.from or typed >= hours.open.until { return typed }
   if hours.lunch is some(lunch) and lunch.from <= typed < lunch.until { return typed }
 
-  var time: Int = hours.open.from
-  while (time + hours.grid - typed).abs() < (time - typed).abs() { time += hours.grid }
-  if time > 24 * 60 { typed } else { time }
+  samples.grid_times(hours).min_by(time => ((time - typed).abs(), time)) else typed
 }
 
 // Some starts stay, some are a little off, and some go as far as a neighbor, lunch or closing.
