@@ -4,12 +4,6 @@
 
 The spec is a brief, so these were decided here. Each would change the templates that come out.
 
-- **What if the nearest grid time can't be booked?** The start still goes there, and the starting
-  template is left out with the reason, as if that time had been typed (rules 2 and 4). That's when
-  the time is in lunch, at or after closing, or taken by another slot. So on a 10-minute grid from
-  08:00, with lunch until 12:45, a 12:45 start goes to 12:40 and has to be retyped. Taking the
-  nearest free time instead would save the template, but could move a start much further.
-- **Is a pin that's off the grid moved too?** No, since a pin keeps its time (rule 3). It's refused.
 - **How many chairs?** One. Patients come on time or not at all, are seen in the order booked, and
   one visit's length says nothing about another's.
 - **May two slots share a start?** No, so the program never double-books to cover no-shows.
@@ -41,7 +35,7 @@ The spec is a brief, so these were decided here. Each would change the templates
 8. The report says `kept` exactly when that template keeps the limit, and a result that misses one
    never exits with 0.
 9. No limit changes my counts, moves a pin, books a forbidden start or gets a bookable day refused.
-10. A start is never moved to the grid without telling me.
+10. A start is never moved into lunch or outside the hours, or without telling me.
 11. A start that's on the grid is read as I typed it, so a file with only those has no moves.
 
 ## Other rules that a user would notice
@@ -51,7 +45,7 @@ The spec is a brief, so these were decided here. Each would change the templates
   given back as the starting template comes out unchanged.
 - A start that's moved onto a pin of its own visit type is that pin, like a `slot` line that repeats
   it.
-- A start isn't moved to a grid time after 24:00. It stays off the grid, so the template's left out.
+- A start is moved across lunch, if the nearest time that can be booked is on the other side.
 - Moves are told before any warning that the starting template was left out. A file that's refused
   has no moves.
 - If the starting template and the one without limits cost the same but for rounding, the starting

@@ -142,9 +142,11 @@ seconds.
 ## Starts that are off the grid
 
 You can try another grid without retyping your starting template. If a `slot` line's start is within
-the hours and outside lunch, but off the grid, it's moved to the nearest grid time. Exactly halfway
-goes to the earlier one, so on a 10-minute grid from 08:00, 08:15 becomes 08:10 and 08:16 becomes
-08:20. The grid counts from opening, in the afternoon too.
+the hours and outside lunch, but off the grid, it's moved to the nearest grid time that's also
+within the hours and outside lunch. Of two that are equally near, it goes to the earlier. So on a
+10-minute grid from 08:00, 08:15 becomes 08:10 and 08:16 becomes 08:20. With lunch from 12:00 to
+12:45, 11:58 becomes 11:50 and 12:45 becomes 12:50. The grid counts from opening, in the afternoon
+too.
 
 Standard error has a line for each move, in the order of the file. A move doesn't change the exit
 code.
@@ -156,9 +158,7 @@ and verdicts for the moved times, and the template is only changed for a better 
 
 - A start that's typed outside the hours or during lunch isn't moved, so the starting template is
   left out, with a warning.
-- It's also left out if a start's nearest grid time is in lunch, at or after closing, or taken by
-  another slot. On that grid, 11:58 becomes 12:00, which won't do if lunch begins then. Retype that
-  start.
+- It's also left out if two starts land on one time. Retype one of them.
 - A pin is never moved. One that's off the grid is a mistake.
 
 ## How sure it is
@@ -182,9 +182,9 @@ what's said here of `pin` and `slot` lines.
 **Proved of your `pin` and `slot` lines,** once their words, times and names have been read:
 
 - Every `pin` line becomes a pin, with its time and visit type.
-- A `slot` line's start that's within the hours and outside lunch goes to the nearest grid time, or
-  the earlier of two, unless that's after midnight. Any other start stays as it was typed, and so
-  does one that's on the grid.
+- A `slot` line's start that's within the hours and outside lunch goes to the nearest grid time
+  that is too, or the earlier of two, if there is one. Any other start stays as it was typed, and so
+  does one that's on the grid. So none is moved into lunch or outside the hours.
 - The starting template has a slot at each of those times. That the slots have the visit types that
   you typed, and that none is added or lost, is only tested.
 - Before the day is planned, a line is sent to standard error for each start that was moved. What

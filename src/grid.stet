@@ -16,9 +16,14 @@ spec fn is_preferred(start: Int, one: Int, other: Int) -> Bool {
   ((one - start).abs(), one) <= ((other - start).abs(), other)
 }
 
-// Returns the nearest grid time if the start's only fault is that it's off the grid, and otherwise
-// the start itself. That time may be in lunch or after closing, so the template still has to be
-// checked.
+fn bookable_time(hours: Hours, minutes: Int) -> Time? {
+  time = try Time.of(minutes)
+  if rules.start_breach(hours, time) is none { time } else { none }
+}
+
+// Returns the nearest time that can be booked, if there is one and the start's only fault is that
+// it's off the grid, and otherwise the start itself. Another slot may have that time, so the
+// template still has to be checked.
 pub fn moved_start(hours: Hours, start: Time) -> Time {
   claim if is_on_grid(hours, start) or not is_working_time(hours, start) { result == start }
   claim every time in 0..=minutes_per_day {
@@ -32,10 +37,10 @@ pub fn moved_start(hours: Hours, start: Time) -> Time {
 
   if rules.start_breach(hours, start) is not some(:off_grid(_)) { return start }
 
-  past = (start - hours.open.from) % hours.grid
-  earlier = start - past
-  if 2 * past <= hours.grid { return earlier }
+  for distance in 1..minutes_per_day {
+    if bookable_time(hours, start - distance) is some(earlier) { return earlier }
+    if bookable_time(hours, start + distance) is some(later) { return later }
+  }
 
-  // The day doesn't cross midnight, so there may be no later time to move to.
-  Time.of(earlier + hours.grid) else start
+  start
 }

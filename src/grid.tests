@@ -20,13 +20,25 @@ test "a start outside the hours or during lunch isn't moved" {
   expect moved_start(Hours { ..short_day().hours, grid: each(10, 25) }, start) == start
 }
 
-test "the nearest grid time may be one that can't be booked" {
-  expect moved_start(short_day().hours, at(11, 58)) == at(12, 0)
-  expect moved_start(short_day().hours, at(13, 58)) == at(14, 0)
+test "a start moves away from lunch and closing" {
+  expect moved_start(short_day().hours, at(11, 58)) == at(11, 50)
+  expect moved_start(short_day().hours, at(13, 58)) == at(13, 50)
 }
 
-test "a start is moved as far as midnight, and no further" {
+test "a start crosses lunch if that's nearer, or as near and earlier" {
+  hours = Hours { ..short_day().hours, lunch: Span { from: at(11, 55), until: at(12, 5) } }
+  expect moved_start(Hours { ..hours, grid: 70 }, at(11, 54)) == at(12, 10)
+  expect moved_start(Hours { ..hours, grid: 130 }, at(12, 5)) == at(11, 0)
+}
+
+test "a start isn't moved to midnight, or past it" {
   open = Span { from: 0, until: at(24, 0) }
-  expect moved_start(Hours { open, lunch: none, grid: 10 }, at(23, 59)) == at(24, 0)
-  expect moved_start(Hours { open, lunch: none, grid: 50 }, at(23, 59)) == at(23, 59)
+  expect moved_start(Hours { open, lunch: none, grid: 10 }, at(23, 59)) == at(23, 50)
+  expect moved_start(Hours { open, lunch: none, grid: 50 }, at(23, 59)) == at(23, 20)
+  expect moved_start(Hours { open, lunch: none, grid: 1440 }, at(23, 59)) == 0
+}
+
+test "a start stays if no time can be booked" {
+  hours = Hours { ..short_day().hours, open: Span { from: at(12, 0), until: at(14, 0) }, grid: 120 }
+  expect moved_start(hours, at(13, 30)) == at(13, 30)
 }

@@ -152,10 +152,8 @@ fn move_note(line: Int, typed: Str, start: Str) -> Text {
   "spacing: line {line}: {typed} was moved to {start}, the nearest time on the grid\n"
 }
 
-test "a move to a time that can't be booked is told, and the template is left out" with scenarios {
+test "a move to a time that's taken is told, and the template is left out" with scenarios {
   (typed, start, reason) = each(
-    ("11:58", "12:00", "12:00 is during lunch"),
-    ("13:58", "14:00", "14:00 is outside the day's hours"),
     ("11:03", "11:00", "counting pins, it has more than one slot at 11:00"),
     ("13:03", "13:00", "counting pins, it has more than one slot at 13:00"),
   )
@@ -164,6 +162,16 @@ test "a move to a time that can't be booked is told, and the template is left ou
       stdout: run_with_starting("").stdout,
       stderr: move_note(16, typed, start)
         + "spacing: the starting template was left out: {reason}\n",
+    }
+  })
+}
+
+test "a start just before lunch or closing moves earlier, and the template is kept" with scenarios {
+  (typed, start) = each(("11:58", "11:50"), ("13:58", "13:50"))
+  with_tool(() => {
+    expect run_with_starting("slot 11:00 checkup\nslot {typed} checkup") == CommandResult {
+      stdout: run_with_starting("slot 11:00 checkup\nslot {start} checkup").stdout,
+      stderr: move_note(16, typed, start),
     }
   })
 }
@@ -182,13 +190,12 @@ test "a pin isn't moved, even if a slot line repeats it" with scenarios {
   })
 }
 
-test "a start whose nearest grid time is after midnight stays off the grid" with scenarios {
+test "a start whose nearest grid time is after midnight moves earlier" with scenarios {
   day = "hours 23:00-24:00\ngrid 35\nwaiting-cost 1\nidle-cost 1\nvisit a\ncount 1\nlengths 5:1"
-  reason = "23:59 isn't on the 35-minute grid from 23:00"
   with_tool(() => {
     expect run_command("-", input: "{day}\nslot 23:59 a") == CommandResult {
-      stdout: run_command("-", input: day).stdout,
-      stderr: "spacing: the starting template was left out: {reason}\n",
+      stdout: run_command("-", input: "{day}\nslot 23:35 a").stdout,
+      stderr: move_note(8, "23:59", "23:35"),
     }
   })
 }
