@@ -60,6 +60,20 @@ test "every line counts, however it ends" (seed: u32) {
   expect mistake_in("{text}mistake").0 == lines.size + 1
 }
 
+// Any line can begin a joined file. Marks pile up where such a file holds nothing else.
+test "a file reads the same, whichever lines begin with byte-order marks" (seed: u32) {
+  (day, template) = large_day(seed, most: 20)
+  plain = file_text(day, template) + "\n# A note\n \t" + limits_text(day, random_limits(seed, day))
+  var rng = random.new(seed), marked = ""
+  line_end = line_ends[rng.below(line_ends.size)]
+  for line in plain.lines() {
+    marked.add("\u{FEFF}".repeat(rng.below(4)) + line + line_end)
+  }
+
+  expect parse(marked) == parse(plain)
+  expect mistake_in("{marked}mistake").0 == plain.lines().size + 1
+}
+
 // Tabs, and the plain, no-break, thin, narrow and ideographic spaces.
 const spaces: List<Text> = [" ", "\t", "\u{A0}", "\u{2009}", "\u{202F}", "\u{3000}"]
 
