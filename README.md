@@ -109,6 +109,7 @@ though one may exist.
 
 Copy [examples/tuesday.txt](examples/tuesday.txt) and edit it. Each line is a keyword and a value,
 and `#` begins a comment, even in a name such as `crown #14`. Times are on the 24-hour clock.
+Byte-order marks at the start of a line are ignored, so files that have them can be joined.
 
 | Line | Meaning |
 |-|-|
@@ -213,7 +214,7 @@ skipped, and it's tested that none does.
 - The minutes and points by which a limit is missed, against the same two models.
 - The rest of reading the file, including its limits. Generated days of any hours, with up to 1,440
   slots and pins, have to read back as they were written, and smaller ones with any mix of line
-  breaks or of spaces.
+  breaks or of spaces, or with byte-order marks.
 - That a file with starts off the grid gives the same report, warnings and exit code as it does with
   them retyped by hand, apart from the lines about the moves. That's tried on small generated days.
 - Printing the template, the reasons that are given for a refusal, and naming the missed limits.

@@ -320,12 +320,19 @@ spec fn has_pin(day: Day, start: Int, name: Str) -> Bool {
 // Unicode's other line breaks, with CR LF first so that it counts as one.
 const line_breaks: List<Text> = ["\r\n", "\r", "\u{B}", "\u{C}", "\u{85}", "\u{2028}", "\u{2029}"]
 
+// Some editors begin a file with one of these, so joining files can put them on any line.
+fn without_byte_order_marks(line: Str) -> Str {
+  var rest = line
+  while rest.strip_prefix("\u{FEFF}") is some(after) { rest = after }
+  rest
+}
+
 // Cuts the text wherever an editor may show a new line, or a comment could hide the line after it.
 // Spaces all look alike, so any run of them becomes one plain space.
 fn plain_lines(text: Str) -> List<Text> {
   var plain = Text(text)
   for line_break in line_breaks { plain = plain.replace(line_break, "\n") }
-  plain.lines().map(line => unicode.words(line).join(" "))
+  plain.lines().map(line => unicode.words(without_byte_order_marks(line)).join(" "))
 }
 
 pub fn parse(text: Str) -> DayFile { parse_lines(plain_lines(text)) }
