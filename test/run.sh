@@ -78,3 +78,11 @@ project=$(dirname "$0")/..
 "$PROGRAM" "$project/examples/tuesday.txt" > out
 cat "$project/examples/tuesday.txt" "$project/examples/limits.txt" | "$PROGRAM" - >> out
 sed -n '/^Start  Visit/,/^Waits and other/p' "$project/README.md" | diff - out
+
+# A move that can't be told exits with 3, after the whole report.
+sed 's/slot 08:40/slot 08:45/' "$project/examples/tuesday.txt" > moved
+"$PROGRAM" moved > whole 2> told
+code=0
+"$PROGRAM" moved > out 2> /dev/full || code=$?
+[ "$code" = 3 ] || fail "expected exit code 3, and not $code"
+diff whole out
