@@ -4,6 +4,7 @@
 import cli
 import io
 import system
+import unix { Stderr }
 import ./day { Day, Limits, Slot }
 import ./day_file
 import ./layout
@@ -83,6 +84,10 @@ fn main() -> u8 {
   claim after report.template_text(day, limits, plan, _) returned _ {
     result != 0 or keeps_every_limit(day, limits, plan.slots)
   }
+
+  // No warning is lost without exit code 3. The log hides its failures, so it's only for errors.
+  claim after Stderr.write(_) returned :failed(_) { result == 3 }
+  claim after Log.line(_) returned _ { result != 0 }
 
   options = cli.read<Options>("spacing") catch e { return cli.report(e) }
   run(options) catch failure {
