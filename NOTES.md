@@ -35,7 +35,8 @@ The spec is a brief, so these were decided here. Each would change the templates
 8. The report says `kept` exactly when that template keeps the limit, and a result that misses one
    never exits with 0.
 9. No limit changes my counts, moves a pin, books a forbidden start or gets a bookable day refused.
-10. A start is never moved into lunch or outside the hours, or without telling me.
+10. A start is never moved into lunch or outside the hours, or without telling me. If a move, or the
+    warning that my starting template was left out, can't be written, the exit code is 3.
 11. A start that's on the grid is read as I typed it, so a file with only those has no moves.
 
 ## Other rules that a user would notice

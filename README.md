@@ -150,7 +150,8 @@ within the hours and outside lunch. Of two that are equally near, it goes to the
 too.
 
 Standard error has a line for each move, in the order of the file. A move doesn't change the exit
-code.
+code. But if that line, or the warning that the starting template was left out, can't be written,
+the whole report is still printed and the exit code is 3, even if a limit is missed too.
 
     spacing: line 12: 08:15 was moved to 08:10, the nearest time on the grid
 
@@ -189,8 +190,9 @@ what's said here of `pin` and `slot` lines.
 - The starting template has a slot at each of those times. That the slots have the visit types that
   you typed, and that none is added or lost, is only tested.
 - Before the day is planned, a line is sent to standard error for each start that was moved. What
-  the lines say, and their order, are only tested. If standard error can't be written, as on a full
-  disk, they're lost and the exit code doesn't show it.
+  the lines say, and their order, are only tested.
+- If writing one of those lines fails, or the warning that the starting template was left out, the
+  exit code is 3. That the whole report is still printed is only tested.
 
 **Also proved:**
 

@@ -36,10 +36,16 @@ fn check_limits(day: Day, limits: Limits, slots: [Slot]) {
   }
 }
 
-fn tell_move(moved: day_file.MovedStart) {
-  claim Log.line.calls.size == 1
+// Prints the message on standard error, with any control characters escaped, and returns whether
+// it was written.
+fn warn(message: Str) -> Bool {
+  Stderr.write("spacing: {system.unquoted_line(message)}\n") is :done
+}
 
-  Log.line("spacing: {system.unquoted_line(report.moved_text(moved))}")
+fn tell_move(moved: day_file.MovedStart) -> Bool {
+  claim Stderr.write.calls.size == 1
+
+  warn(report.moved_text(moved))
 }
 
 fn run(options: Options) {
@@ -50,6 +56,8 @@ fn run(options: Options) {
       and every moved in file.moved { tell_move(moved) returned _ }
   }
 
+  claim if Stderr.write returned :failed(_) { fails :write_failed(_) }
+
   text = read_text(options.file)
   day_file.DayFile { day, starting, moved, limits } = day_file.parse(text) catch e {
     fail Failure.bad_day(if e.line is some(line) { "line {line}: {e.message}" } else { e.message })
@@ -59,11 +67,16 @@ fn run(options: Options) {
     fail Failure.bad_day(report.obstacle_text(day, obstacle))
   }
 
-  for start in moved { tell_move(start) }
+  var is_warning_lost = false
+  for start in moved {
+    invariant if Stderr.write returned :failed(_) { is_warning_lost }
+
+    if not tell_move(start) { is_warning_lost = true }
+  }
 
   if starting is some(given) and rules.find_breach(day, given) is some(breach) {
-    reason = system.unquoted_line(report.breach_text(day, breach))
-    Log.line("spacing: the starting template was left out: {reason}")
+    reason = report.breach_text(day, breach)
+    if not warn("the starting template was left out: {reason}") { is_warning_lost = true }
   }
 
   plan = search.plan(day, starting, limits)
@@ -71,6 +84,7 @@ fn run(options: Options) {
     fail Failure.write_failed("the output is incomplete: {e.text()}")
   }
 
+  if is_warning_lost { fail Failure.write_failed("a warning couldn't be written") }
   check_limits(day, limits, plan.slots)
 }
 
@@ -86,7 +100,7 @@ fn main() -> u8 {
   }
 
   // No warning is lost without exit code 3. The log hides its failures, so it's only for errors.
-  claim after Stderr.write(_) returned :failed(_) { result == 3 }
+  claim if Stderr.write returned :failed(_) { result == 3 }
   claim after Log.line(_) returned _ { result != 0 }
 
   options = cli.read<Options>("spacing") catch e { return cli.report(e) }

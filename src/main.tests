@@ -1,5 +1,7 @@
 // These tests run the real main on a simulated machine.
 import random
+import system { FakeEnv, FakeLog, FakeStdin, FakeStdout }
+import unix { FakeStderr }
 import server/scenarios { CommandResult, run_command }
 import ./day { Day, Hours, Limits, Slot }
 import ./model { Figures }
@@ -534,4 +536,33 @@ test "output that nobody reads exits with 3, even if a limit is missed" with sce
     process.close_output()
     expect process.wait_for_exit(1m) == 3
   })
+}
+
+// Returns the exit code and the report. A simulated machine's standard error can't be made to fail.
+fn run_with_stderr(input: Str, is_broken: Bool) -> (u8, Text) {
+  var output = FakeStdout.new()
+  exit_code = with Env = FakeEnv { arguments: ["-"] },
+      Stdin = FakeStdin.new(input),
+      Stdout, Console = edit output,
+      Stderr = FakeStderr { fails: is_broken },
+      Log = FakeLog.new() {
+    main()
+  }
+
+  (exit_code, output.out.utf8_lossy())
+}
+
+test "a warning that can't be written exits with 3 after the whole report, whatever the limits" {
+  (slots, has_warning) = each(
+    ("", false),
+    ("slot 11:30 checkup", false),
+    ("slot 11:35 checkup", true),
+    ("slot 12:30 checkup", true),
+    ("slot 11:45 checkup", true),
+  )
+  (limit, usual_code) = each(("", u8(0)), ("late-limit 0%", u8(4)))
+  input = "{pinned_day}\n{slots}\n{limit}"
+  (exit_code, page) = run_with_stderr(input, is_broken: false)
+  expect exit_code == usual_code and page.ends_with("are in minutes.\n")
+  expect run_with_stderr(input, is_broken: true) == (if has_warning { 3 } else { usual_code }, page)
 }
