@@ -20,3 +20,7 @@ expect_kept() {
 expect_kept crowns 82.42
 diff "$days/crowns.report" out
 expect_kept free-waiting 275
+
+# The wait limit alone leads to the first of these costs, and a tighter late limit to the second.
+expect_kept pinned-crown 132.28
+expect_kept seldom-late 1307.83
