@@ -233,4 +233,9 @@ skipped, and it's tested that none does.
 - How well the search keeps limits. On a few tiny days, it's compared with trying every template. On
   the full day in [test/days/mixed.txt](test/days/mixed.txt), it has to keep `late-limit 10%` and
   `wait-limit 30` for a cost of at most 370. With seven other sets of limits on those days, it has
-  to keep them all, within 3% of the lowest cost known.
+  to keep them all, within 3% of the lowest cost known. It also has to keep those of the four days
+  in [test/limit_days](test/limit_days).
+- That free or nearly free waiting is planned about as well as any other. Sixteen generated days
+  with limits are each planned with waiting at 0, 0.1 and 1. By its own costs, no plan may miss
+  limits that one of the other two keeps, or be over 5% dearer and no closer to them. Where both
+  miss, it may be further off on one day at most. A better template may still exist.

@@ -8,7 +8,7 @@ import ./rules { is_valid }
 import ./score { Precision, Score, is_gain, score }
 
 // The temperature falls from the first of these to the second. These and the prices are shares of
-// the day's usual cost, and were chosen by trying limits on the days in test/days.
+// what the best template so far costs, and were chosen by trying limits on the days in test/days.
 const first_temperature = 0.04
 const last_temperature = 0.003
 
@@ -24,22 +24,26 @@ const highest_markup = 1000.0
 const yielding_markup = 3.0
 
 // A price rises while its limit is missed and falls while it's kept, so that the walk stays near
-// the edge of the limit, where the cheap templates are. It can cross its whole range in a third of
-// the steps.
+// the edge of the limit, where the cheap templates are. It can cross its whole range in a sixteenth
+// of the steps, so it bites before the order of the visits has settled.
 fn adjusted(markup: F64, is_missed: Bool, steps: Size) -> F64 {
-  change = 30.0 / F64(steps)
+  change = 150.0 / F64(steps)
   factor = if is_missed { 1.0 + change } else { 1.0 - change }
   (markup * factor).clamp(lowest_markup, highest_markup)
 }
 
+// `usual_cost` only sets the scale, so any scale will do for a day that costs nothing.
 type Prices {
   precision: Precision,
-  usual_cost: F64,
+  usual_cost: F64 = 1.0,
   wait_markup: F64 = 1.0,
   late_markup: F64 = 1.0,
 }
 
-fn Prices.adjust(edit self, current: Score, steps: Size) {
+fn Prices.adjust(edit self, current: Score, best: Score, steps: Size) {
+  // Keeping the limits can cost a hundred times as much as ignoring them, so the scale follows.
+  if best.cost > 0.0 { @usual_cost = best.cost }
+
   @wait_markup = adjusted(@wait_markup, current.wait_excess > 0, steps)
   @late_markup = adjusted(@late_markup, current.late_excess > 0, steps)
   if @wait_markup == highest_markup { @late_markup = min(@late_markup, yielding_markup) }
@@ -54,13 +58,11 @@ fn Prices.total(self, scored: Score) -> F64 {
 }
 
 // Tries this many random moves from `start`, and returns the best template that it came across.
-// `usual_cost` only sets the scale, so any scale will do for a day that can cost nothing.
 pub fn anneal(
   day: Day,
   limits: Limits,
   precision: Precision,
   start: [Slot],
-  usual_cost: F64,
   steps: Size,
   edit rng: Rng,
 ) -> List<Slot> {
@@ -74,9 +76,9 @@ pub fn anneal(
 
   var current = score(day, limits, start, precision)
   var best = copy start, best_score = current
-  var prices = Prices { precision, usual_cost: if usual_cost > 0.0 { usual_cost } else { 1.0 } }
+  var prices = Prices { precision }
   for step in 0..steps {
-    prices.adjust(current, steps)
+    prices.adjust(current, best_score, steps)
     move = moves.random_move(edit rng, placements.size, times.size)
     moved = move.applied_to(placements, times.size) else continue
     if moved == placements { continue }

@@ -147,14 +147,15 @@ fn best_attempt(day: Day) -> List<Slot> {
 // The runs under limits, and the steps in each. A small day does better with many short runs.
 table effort(slot_count: Size) -> (Size, Size) {
   0..=6   => (64, 300 * slot_count)
-  7..=24  => (16, 4000 * slot_count)
+  7..=16  => (64, 2000 * slot_count)
+  17..=24 => (16, 4000 * slot_count)
   25..=32 => (8, 4000 * slot_count)
   else    => (4, 4000 * slot_count)
 }
 
 // Anneals from a first layout, gets as close to the limits as single moves can, and then looks for
 // savings that the score's rounding allows.
-fn run_within(day: Day, limits: Limits, usual_cost: Cost, steps: Size, number: Size) -> List<Slot> {
+fn run_within(day: Day, limits: Limits, steps: Size, number: Size) -> List<Slot> {
   proved require can_be_booked(day)
   claim is_valid(day, result)
   claim terminates
@@ -162,7 +163,7 @@ fn run_within(day: Day, limits: Limits, usual_cost: Cost, steps: Size, number: S
   // A fine count passes over a cheaper template that's a little later, so some runs are coarse.
   precision: Precision = if number % 4 == 3 { :points } else { :fine }
   var rng = random.new(u64(number))
-  annealed = anneal(day, limits, precision, first_layout(day, number), usual_cost, steps, edit rng)
+  annealed = anneal(day, limits, precision, first_layout(day, number), steps, edit rng)
   improve(day, improve(day, annealed, limits, precision), limits)
 }
 
@@ -173,11 +174,10 @@ fn best_within(day: Day, limits: Limits, cheapest: [Slot]) -> List<Slot> {
   claim is_no_worse(score(day, limits, result), score(day, limits, cheapest))
   claim if score(day, limits, cheapest).keeps_limits() { result == cheapest }
 
-  scored = score(day, limits, cheapest)
-  if scored.keeps_limits() { return cheapest }
+  if score(day, limits, cheapest).keeps_limits() { return cheapest }
 
   (count, steps) = effort(layout.unpinned_visits(day).size)
-  runs = parallel.filled_by(count, number => run_within(day, limits, scored.cost, steps, number))
+  runs = parallel.filled_by(count, number => run_within(day, limits, steps, number))
   var best = improve(day, cheapest, limits)
   for found in runs {
     if is_gain(score(day, limits, best), score(day, limits, found)) { best = found }

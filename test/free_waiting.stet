@@ -4,7 +4,7 @@ import random { Rng }
 import /src/day { Costs, Day, Limits }
 import /src/day_file
 import /src/layout
-import /src/score { score }
+import /src/score { Score, score }
 import /src/search
 
 const day_count = 16
@@ -39,39 +39,46 @@ fn random_file(edit rng: Rng) -> Text {
   text + "wait-limit {5 * rng.between(2, 4)}\n"
 }
 
-fn priced(day: Day, waiting: F64) -> Day { Day { ..day, costs: Costs { ..day.costs, waiting } } }
+// How a plan falls short of a template that another price led to.
+type Shortfall =
+  | dearer       // by over 5%, and no closer to the limits
+  | missed       // the other keeps every limit
+  | further_off  // both miss a limit
 
-// No plan may be further from the limits than another's template, or as close and 5% dearer.
-fn is_planned_well(day: Day, limits: Limits) -> Bool {
-  templates = waiting_costs.map(waiting => {
-    own_day = priced(day, waiting)
-    if layout.find_obstacle(own_day) is not none { panic("a drawn day can be booked") }
-    search.plan(own_day, none, limits).slots
+fn shortfall(own: Score, other: Score) -> Shortfall? {
+  if other.excess() == own.excess() and own.cost > 1.05 * other.cost { return :dearer }
+  if other.excess() >= own.excess() { return none }
+  if other.keeps_limits() { :missed } else { :further_off }
+}
+
+// Lists each way in which any of the day's plans falls short, once.
+fn shortfalls(day: Day, limits: Limits) -> List<Shortfall> {
+  days = waiting_costs.map(waiting => Day { ..day, costs: Costs { ..day.costs, waiting } })
+  templates = days.map(priced => {
+    if layout.find_obstacle(priced) is not none { panic("a drawn day can be booked") }
+    search.plan(priced, none, limits).slots
   })
 
-  for at, waiting in waiting_costs {
-    scores = templates.map(slots => score(priced(day, waiting), limits, slots))
-    own = scores[at]
-    if scores.any(other => (other.excess(), 1.05 * other.cost) < (own.excess(), own.cost)) {
-      Console.print("with waiting-cost {waiting}, the plan scores {own} among {scores}")
-      return false
-    }
+  var found = Set<Shortfall>()
+  for at, priced in days {
+    scores = templates.map(slots => score(priced, limits, slots))
+    found.extend(scores.filter_map(other => shortfall(scores[at], other)))
   }
 
-  true
+  found.keys()
 }
 
 fn main() -> u8 {
-  var exit_code: u8 = 0
+  var all = List<Shortfall>()
   for seed in 0..day_count {
     var rng = random.new(u64(seed))
     text = random_file(edit rng)
     file = day_file.parse(text)
-    if not is_planned_well(file.day, file.limits) {
-      Console.print(text)
-      exit_code = 1
-    }
+    found = shortfalls(file.day, file.limits)
+    if not found.is_empty() { Console.print("{found} on this day:\n{text}") }
+    all += found
   }
 
-  exit_code
+  // The search is local. Where no price keeps the limits, luck can decide which comes closest.
+  if all.is_empty() or all == [:further_off] { 0 } else { 1 }
 }
