@@ -247,3 +247,14 @@ pub fn plan(day: Day, starting: List<Slot>?, limits: Limits = Limits {}) -> Plan
 
   Plan { slots: fresh, without_limits }
 }
+
+// Adding the other kind of limit never leads to a template that's worse by all of the limits.
+pub proof fn both_limits_are_no_worse_than_one(day: Day, starting: List<Slot>?, limits: Limits) {
+  require can_be_booked(day), limits.has_wait(), limits.late is not none
+
+  spec both = score(day, limits, plan(day, starting, limits).slots)
+  spec wait_alone = plan(day, none, Limits { wait: limits.wait, by_visit: limits.by_visit })
+  spec late_alone = plan(day, none, Limits { late: limits.late })
+  claim not is_gain(both, score(day, limits, wait_alone.slots))
+  claim not is_gain(both, score(day, limits, late_alone.slots))
+}
