@@ -38,6 +38,8 @@ The spec is a brief, so these were decided here. Each would change the templates
 10. A start is never moved into lunch or outside the hours, or without telling me. If a move, or the
     warning that my starting template was left out, can't be written, the exit code is 3.
 11. A start that's on the grid is read as I typed it, so a file with only those has no moves.
+12. With both kinds of limit, the result never scores worse, under all of them, than the template
+    that I'd get with my `slot` lines and either kind removed.
 
 ## Other rules that a user would notice
 
@@ -50,7 +52,7 @@ The spec is a brief, so these were decided here. Each would change the templates
 - Moves are told before any warning that the starting template was left out. A file that's refused
   has no moves.
 - If the starting template and the one without limits cost the same but for rounding, the starting
-  template stays. Costs within a billionth of each other count as equal, in rule 5 too.
+  template stays. Costs within a billionth of each other count as equal, in rules 5 and 12 too.
 - `late-limit 0%` means never, so any chance of finishing late misses it. Other late limits allow a
   trillionth for rounding error.
 - Words after a wait limit's number name a visit type, so `wait-limit 30 minutes` is a mistake.

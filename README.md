@@ -96,6 +96,9 @@ more than your starting template.
 2. The percentage points by which the chance of finishing late exceeds its limit, rounded up.
 3. The expected cost.
 
+With both kinds of limit, the day is also planned with each kind alone, so that adding a limit which
+such a template already keeps can't lose it.
+
 **A tight limit can push work into lunch, or lengthen waits.** Only work after closing counts as
 finishing late, so a late limit can crowd the morning. A wait limit can make the day finish late
 more often, or move the waiting to visits that have a looser limit. Compare the whole of each column
@@ -178,6 +181,8 @@ what's said here of `pin` and `slot` lines.
 - If your starting template is valid, the result is either that template or one that scores better.
 - It scores no worse than the template without limits, and no worse than you'd get with no starting
   template. Here, costs within a billionth of each other count as equal.
+- With both kinds of limit, it scores no worse, under all of them, than what you'd get with your
+  `slot` lines and either kind removed. Again, costs within a billionth count as equal.
 - If a valid starting template or the template without limits keeps every limit, so does the result.
 - If it misses a limit, the exit code isn't 0.
 

@@ -39,6 +39,10 @@ pub data Limits { late: Chance? = none, wait: WaitLimit? = none, by_visit: List<
 
 pub fn Limits.has_wait(self) -> Bool { @wait is not none or not @by_visit.is_empty() }
 pub fn Limits.has_any(self) -> Bool { @late is not none or @has_wait() }
+pub fn Limits.has_both(self) -> Bool { @late is not none and @has_wait() }
+
+pub fn Limits.wait_only(self) -> Limits { Limits { ..self, late: none } }
+pub fn Limits.late_only(self) -> Limits { Limits { late: @late } }
 
 // A visit type's own limit replaces the general one, whether it's tighter or looser.
 pub fn Limits.wait_for(self, visit: Size) -> WaitLimit? {

@@ -35,9 +35,10 @@ pub fn is_gain(before: Score, after: Score) -> Bool {
   after.cost < before.cost and before.cost - after.cost > least_gain * before.cost
 }
 
-pub proof fn worse_is_no_gain(before: Score, one: Score, worse: Score) {
-  require is_no_worse(one, worse)
-  claim if not is_gain(before, one) { not is_gain(before, worse) }
+pub proof fn worse_is_no_gain(before: Score, one: Score) {
+  claim every worse: Score {
+    if is_no_worse(one, worse) and not is_gain(before, one) { not is_gain(before, worse) }
+  }
 }
 
 // Each slot is within its visit type's limit, or the general one if its type has none.

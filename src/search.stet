@@ -186,6 +186,41 @@ fn best_within(day: Day, limits: Limits, cheapest: [Slot]) -> List<Slot> {
   best
 }
 
+// Returns `best`, unless improving `other` beats it. Even a rounding error counts here, since
+// `plan` makes its own allowance for those, and two allowances would add up.
+fn better_of(day: Day, limits: Limits, best: [Slot], other: [Slot]) -> List<Slot> {
+  proved require is_valid(day, best) and is_valid(day, other)
+  claim is_valid(day, result)
+  claim is_no_worse(score(day, limits, result), score(day, limits, best))
+  claim is_no_worse(score(day, limits, result), score(day, limits, other))
+
+  improved = improve(day, other, limits)
+  (before, after) = (score(day, limits, best), score(day, limits, improved))
+  if (after.excess(), after.cost) < (before.excess(), before.cost) { improved } else { best }
+}
+
+// Returns the best template found without a starting one. One kind of limit can lead the search
+// away from a template that keeps both, so each kind is also tried alone.
+fn best_fresh(day: Day, limits: Limits, cheapest: [Slot]) -> List<Slot> {
+  proved require can_be_booked(day) and is_valid(day, cheapest)
+  claim is_valid(day, result)
+  claim is_no_worse(score(day, limits, result), score(day, limits, cheapest))
+  claim if not limits.has_both() { result == best_within(day, limits, cheapest) }
+  claim if limits.has_both() {
+    own = score(day, limits, result)
+    is_no_worse(own, score(day, limits, best_within(day, limits.wait_only(), cheapest)))
+      and is_no_worse(own, score(day, limits, best_within(day, limits.late_only(), cheapest)))
+  }
+
+  var best = best_within(day, limits, cheapest)
+  if limits.has_both() {
+    best = better_of(day, limits, best, best_within(day, limits.wait_only(), cheapest))
+    best = better_of(day, limits, best, best_within(day, limits.late_only(), cheapest))
+  }
+
+  best
+}
+
 // `without_limits` is the plan for the same day with no limits and no starting template.
 pub data Plan { slots: List<Slot>, without_limits: List<Slot> }
 
@@ -222,24 +257,31 @@ pub fn plan(day: Day, starting: List<Slot>?, limits: Limits = Limits {}) -> Plan
   }
 
   // A poor starting template doesn't hold the search back, and a good one is improved on.
-  claim if starting is none { result.slots == best_within(day, limits, best_attempt(day)) }
+  claim if starting is none { result.slots == best_fresh(day, limits, best_attempt(day)) }
   claim not is_gain(
     score(day, limits, result.slots),
-    score(day, limits, best_within(day, limits, best_attempt(day))),
+    score(day, limits, best_fresh(day, limits, best_attempt(day))),
   )
   claim if starting is some(given) and is_valid(day, given) {
     is_no_worse(score(day, limits, result.slots), score(day, limits, improve(day, given, limits)))
   }
 
+  // Nor does a starting template hold on against what either kind of limit finds alone.
+  claim if limits.has_both() {
+    for_waits = best_within(day, limits.wait_only(), result.without_limits)
+    not is_gain(score(day, limits, result.slots), score(day, limits, for_waits))
+  }
+
+  claim if limits.has_both() {
+    for_lateness = best_within(day, limits.late_only(), result.without_limits)
+    not is_gain(score(day, limits, result.slots), score(day, limits, for_lateness))
+  }
+
   without_limits = best_attempt(day)
-  fresh = best_within(day, limits, without_limits)
+  fresh = best_fresh(day, limits, without_limits)
   if starting is some(given) and rules.find_breach(day, given) is none {
     improved = improve(day, given, limits)
-    proof worse_is_no_gain(
-      score(day, limits, improved),
-      score(day, limits, fresh),
-      score(day, limits, without_limits),
-    )
+    proof worse_is_no_gain(score(day, limits, improved), score(day, limits, fresh))
     if not is_gain(score(day, limits, improved), score(day, limits, fresh)) {
       return Plan { slots: improved, without_limits }
     }
@@ -249,12 +291,16 @@ pub fn plan(day: Day, starting: List<Slot>?, limits: Limits = Limits {}) -> Plan
 }
 
 // Adding the other kind of limit never leads to a template that's worse by all of the limits.
-pub proof fn both_limits_are_no_worse_than_one(day: Day, starting: List<Slot>?, limits: Limits) {
+pub proof fn both_limits_are_no_worse_than_one(
+  day: Day,
+  starting: List<Slot>?,
+  limits: Limits,
+  alone: Limits,
+) {
   require can_be_booked(day), limits.has_wait(), limits.late is not none
-
-  spec both = score(day, limits, plan(day, starting, limits).slots)
-  spec wait_alone = plan(day, none, Limits { wait: limits.wait, by_visit: limits.by_visit })
-  spec late_alone = plan(day, none, Limits { late: limits.late })
-  claim not is_gain(both, score(day, limits, wait_alone.slots))
-  claim not is_gain(both, score(day, limits, late_alone.slots))
+  require identical(alone, Limits { wait: limits.wait, by_visit: limits.by_visit })
+    or identical(alone, Limits { late: limits.late })
+  claim if plan(day, starting, limits) returns both and plan(day, none, alone) returns one {
+    not is_gain(score(day, limits, both.slots), score(day, limits, one.slots))
+  }
 }
