@@ -4,6 +4,8 @@
 
 The spec is a brief, so these were decided here. Each would change the templates that come out.
 
+- **Does "either kind of limit alone" keep my `slot` lines?** No, they're removed too (rule 12). So
+  a starting template could lead one kind of limit to a template that both kinds don't find.
 - **How many chairs?** One. Patients come on time or not at all, are seen in the order booked, and
   one visit's length says nothing about another's.
 - **May two slots share a start?** No, so the program never double-books to cover no-shows.

@@ -96,8 +96,8 @@ more than your starting template.
 2. The percentage points by which the chance of finishing late exceeds its limit, rounded up.
 3. The expected cost.
 
-With both kinds of limit, the day is also planned with each kind alone, so that adding a limit which
-such a template already keeps can't lose it.
+With both kinds of limit, the day is also planned with each kind alone and no starting template, and
+the result scores no worse than those two. So if either keeps every limit, the result does.
 
 **A tight limit can push work into lunch, or lengthen waits.** Only work after closing counts as
 finishing late, so a late limit can crowd the morning. A wait limit can make the day finish late
@@ -139,9 +139,9 @@ warning. [NOTES.md](NOTES.md) has the assumptions behind the figures.
 
 On four cores, a usual day with histograms in five-minute bars takes under a second. With a bar for
 every minute, 20 to 40 slots take a few seconds, or 15 on a one-minute grid. From about 80 slots it
-takes a minute or so, and hundreds aren't practical. Limits make it take about two to five times as
-long, unless the template without them keeps them already. A full day of 21 slots then takes three
-seconds.
+takes a minute or so, and hundreds aren't practical. One kind of limit makes it take several times as
+long, unless the template without it keeps it already, and both kinds take up to three times as long
+again. A full day of 21 slots then takes three to six seconds.
 
 ## Starts that are off the grid
 
