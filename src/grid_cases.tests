@@ -1,13 +1,6 @@
 // The owner's examples of starts that are off the grid, run through the real main.
-import server/scenarios { CommandResult, run_command }
-import ./main
-
-fn expect_run(day: Str, page: Str, messages: [Text]) {
-  stderr = messages.map(message => "spacing: {message}\n").join("")
-  scenarios.run(main.main, autostart: false, files: [("day.txt", day)], () => {
-    expect run_command("day.txt") == CommandResult { stdout: page, stderr }
-  })
-}
+import server/scenarios
+import ./tool { expect_run, refusal, report_with_warnings }
 
 test "a book in quarter hours is compared on a 10-minute grid" with scenarios {
   day = """
@@ -45,10 +38,11 @@ test "a book in quarter hours is compared on a 10-minute grid" with scenarios {
     Waits and other lengths are in minutes.
 
     """
-  expect_run(day, page, [
+  warnings: List<Text> = [
     "line 13: 08:15 was moved to 08:10, the nearest time on the grid",
     "line 14: 08:45 was moved to 08:40, the nearest time on the grid",
-  ])
+  ]
+  expect_run(day, report_with_warnings(page, warnings))
 }
 
 test "moves are told in the file's order, and a tie keeps the moved template" with scenarios {
@@ -83,12 +77,13 @@ test "moves are told in the file's order, and a tie keeps the moved template" wi
     Waits and other lengths are in minutes.
 
     """
-  expect_run(day, page, [
+  warnings: List<Text> = [
     "line 8: 09:21 was moved to 09:20, the nearest time on the grid",
     "line 9: 08:04 was moved to 08:00, the nearest time on the grid",
     "line 10: 08:35 was moved to 08:30, the nearest time on the grid",
     "line 11: 08:56 was moved to 09:00, the nearest time on the grid",
-  ])
+  ]
+  expect_run(day, report_with_warnings(page, warnings))
 }
 
 test "the grid counts from opening, in the afternoon too" with scenarios {
@@ -125,12 +120,13 @@ test "the grid counts from opening, in the afternoon too" with scenarios {
     Waits and other lengths are in minutes.
 
     """
-  expect_run(day, page, [
+  warnings: List<Text> = [
     "line 9: 08:12 was moved to 08:05, the nearest time on the grid",
     "line 10: 09:13 was moved to 09:20, the nearest time on the grid",
     "line 11: 13:00 was moved to 13:05, the nearest time on the grid",
     "line 12: 13:30 was moved to 13:35, the nearest time on the grid",
-  ])
+  ]
+  expect_run(day, report_with_warnings(page, warnings))
 }
 
 test "the starting template's figures and verdicts are for the moved times" with scenarios {
@@ -172,10 +168,11 @@ test "the starting template's figures and verdicts are for the moved times" with
     Waits and other lengths are in minutes.
 
     """
-  expect_run(day, page, [
+  warnings: List<Text> = [
     "line 16: 08:15 was moved to 08:10, the nearest time on the grid",
     "line 17: 08:25 was moved to 08:20, the nearest time on the grid",
-  ])
+  ]
+  expect_run(day, report_with_warnings(page, warnings))
 }
 
 test "a start during lunch isn't moved" with scenarios {
@@ -207,7 +204,8 @@ test "a start during lunch isn't moved" with scenarios {
     Waits and other lengths are in minutes.
 
     """
-  expect_run(day, page, ["the starting template was left out: 12:58 is during lunch"])
+  warnings: List<Text> = ["the starting template was left out: 12:58 is during lunch"]
+  expect_run(day, report_with_warnings(page, warnings))
 }
 
 test "a start before opening isn't moved" with scenarios {
@@ -237,7 +235,8 @@ test "a start before opening isn't moved" with scenarios {
     Waits and other lengths are in minutes.
 
     """
-  expect_run(day, page, ["the starting template was left out: 07:58 is outside the day's hours"])
+  warnings: List<Text> = ["the starting template was left out: 07:58 is outside the day's hours"]
+  expect_run(day, report_with_warnings(page, warnings))
 }
 
 test "a start at the end of lunch moves later, and the template is kept" with scenarios {
@@ -277,11 +276,12 @@ test "a start at the end of lunch moves later, and the template is kept" with sc
     Waits and other lengths are in minutes.
 
     """
-  expect_run(day, page, [
+  warnings: List<Text> = [
     "line 13: 11:15 was moved to 11:10, the nearest time on the grid",
     "line 14: 12:45 was moved to 12:50, the nearest time on the grid",
     "line 15: 13:15 was moved to 13:10, the nearest time on the grid",
-  ])
+  ]
+  expect_run(day, report_with_warnings(page, warnings))
 }
 
 test "starts move away from lunch and closing" with scenarios {
@@ -316,11 +316,12 @@ test "starts move away from lunch and closing" with scenarios {
     Waits and other lengths are in minutes.
 
     """
-  expect_run(day, page, [
+  warnings: List<Text> = [
     "line 9: 11:58 was moved to 11:50, the nearest time on the grid",
     "line 10: 12:41 was moved to 12:50, the nearest time on the grid",
     "line 11: 16:58 was moved to 16:50, the nearest time on the grid",
-  ])
+  ]
+  expect_run(day, report_with_warnings(page, warnings))
 }
 
 test "a day that ends at midnight is no different" with scenarios {
@@ -351,7 +352,8 @@ test "a day that ends at midnight is no different" with scenarios {
     Waits and other lengths are in minutes.
 
     """
-  expect_run(day, page, ["line 9: 23:58 was moved to 23:40, the nearest time on the grid"])
+  warnings: List<Text> = ["line 9: 23:58 was moved to 23:40, the nearest time on the grid"]
+  expect_run(day, report_with_warnings(page, warnings))
 }
 
 test "two starts that land on one time get the template left out" with scenarios {
@@ -383,10 +385,11 @@ test "two starts that land on one time get the template left out" with scenarios
     Waits and other lengths are in minutes.
 
     """
-  expect_run(day, page, [
+  warnings: List<Text> = [
     "line 9: 12:45 was moved to 12:50, the nearest time on the grid",
     "the starting template was left out: counting pins, it has more than one slot at 12:50",
-  ])
+  ]
+  expect_run(day, report_with_warnings(page, warnings))
 }
 
 test "a pin at the end of lunch is refused if it's off the grid" with scenarios {
@@ -401,8 +404,5 @@ test "a pin at the end of lunch is refused if it's off the grid" with scenarios 
     lengths 10:2 20:3
     pin 12:45 exam
     """
-  stderr = "spacing: a pin can't be kept: 12:45 isn't on the 10-minute grid from 11:00\n"
-  scenarios.run(main.main, autostart: false, () => {
-    expect run_command("-", input: day) == CommandResult { exit_code: 1, stderr }
-  })
+  expect_run(day, refusal("a pin can't be kept: 12:45 isn't on the 10-minute grid from 11:00"))
 }

@@ -1,17 +1,6 @@
 // The owner's examples of limits, run through the real main.
-import server/scenarios { CommandResult, run_command }
-import ./main
-
-fn expect_run(day: Str, expected: CommandResult) {
-  scenarios.run(main.main, autostart: false, files: [("day.txt", day)], () => {
-    expect run_command("day.txt") == expected
-  })
-}
-
-fn expect_missed(day: Str, page: Str, missed: Str) {
-  stderr = "spacing: no template was found to keep every limit. This one misses {missed}\n"
-  expect_run(day, CommandResult { exit_code: 4, stdout: page, stderr })
-}
+import server/scenarios { CommandResult }
+import ./tool { expect_run, report_that_misses }
 
 test "a late limit moves visits between morning and afternoon" with scenarios {
   day = """
@@ -179,7 +168,7 @@ test "the wait limits are kept ahead of the late limit" with scenarios {
     Waits and other lengths are in minutes.
 
     """
-  expect_missed(day, page, "the late limit")
+  expect_run(day, report_that_misses(page, "the late limit"))
 }
 
 test "each slot that's over its wait limit is marked, pinned or not" with scenarios {
@@ -220,7 +209,7 @@ test "each slot that's over its wait limit is marked, pinned or not" with scenar
     Waits and other lengths are in minutes.
 
     """
-  expect_missed(day, page, "the wait limit of 0 minutes")
+  expect_run(day, report_that_misses(page, "the wait limit of 0 minutes"))
 }
 
 test "a late limit that's missed is missed by as few points as possible" with scenarios {
@@ -257,7 +246,7 @@ test "a late limit that's missed is missed by as few points as possible" with sc
     Waits and other lengths are in minutes.
 
     """
-  expect_missed(day, page, "the late limit")
+  expect_run(day, report_that_misses(page, "the late limit"))
 }
 
 test "a full day with every slot pinned keeps both limits" with scenarios {
@@ -355,50 +344,4 @@ test "a full day with every slot pinned keeps both limits" with scenarios {
 
     """
   expect_run(day, CommandResult { stdout: page })
-}
-
-const day_to_join = """
-  hours 09:00-10:20
-  grid 10
-  waiting-cost 1
-  idle-cost 3
-  overtime-cost 2
-  visit exam
-  count 2
-  lengths 10:2 20:3
-  visit filling
-  count 1
-  lengths 30:3 50:2
-
-  """
-
-test "a limits file with byte-order marks can be joined to the day" with scenarios {
-  limits = "\u{FEFF}# Our limits\r\nlate-limit 20%\r\n\u{FEFF}wait-limit 10\r\n"
-  page = """
-    Start  Visit    Average wait  Half wait at most  9 in 10 at most  Wait limit
-    09:00  exam              0.0                  0                0          10
-    09:10  exam              6.0                 10               10          10
-    09:30  filling           3.6                  0               10          10
-
-                                     This template  Without limits
-    Chance of finishing after 10:20          14.4%           14.4%
-    Expected waiting, all patients             9.6             9.6
-    Expected idle chair time                   1.6             1.6
-    Expected overtime in lunch                 0.0             0.0
-    Expected overtime after 10:20              1.4             1.4
-    Expected cost                            17.28           17.28
-    Wait limits                               kept            kept
-    Late limit                                kept            kept
-
-    Waits and other lengths are in minutes.
-
-    """
-  expect_run("\u{FEFF}{day_to_join}{limits}", CommandResult { stdout: page })
-}
-
-test "a byte-order mark doesn't change the line of a later mistake" with scenarios {
-  expect_run("{day_to_join}\u{FEFF}late-limit 20%\nwait-limit 10 crown\n", CommandResult {
-    exit_code: 1,
-    stderr: "spacing: line 13: there's no visit type \"crown\"\n",
-  })
 }

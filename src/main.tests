@@ -6,6 +6,7 @@ import server/scenarios { CommandResult, run_command }
 import ./day { Day, Hours, Limits, Slot }
 import ./model { Figures }
 import ./samples { Sketch, clock, file_text, large_day, limits_text, random_limits }
+import ./tool { expect_run, refusal, with_tool }
 
 // Every visit is pinned, so the figures can be worked out by hand.
 const pinned_day = """
@@ -45,23 +46,12 @@ const pinned_report = """
 
   """
 
-fn with_tool(scene: fn()) {
-  scenarios.run(main, autostart: false, files: [("day.txt", pinned_day)], scene)
-}
-
-fn refusal(message: Str) -> CommandResult {
-  CommandResult { exit_code: 1, stderr: "spacing: {message}\n" }
-}
-
 fn run_edited(before: Str, after: Str) -> CommandResult {
   run_command("-", input: pinned_day.replace(before, after))
 }
 
 test "a day is read from a file or from standard input" with scenarios {
-  with_tool(() => {
-    expect run_command("day.txt") == CommandResult { stdout: pinned_report }
-    expect run_command("-", input: pinned_day) == CommandResult { stdout: pinned_report }
-  })
+  expect_run(pinned_day, CommandResult { stdout: pinned_report })
 }
 
 // The first checkup takes 20, 40 or 60 minutes, so the second patient waits 0, 10 or 30.
