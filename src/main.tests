@@ -1,11 +1,11 @@
-// These tests run the real main on a simulated machine.
+// Runs the real main, mostly on variants of one day that can be worked out by hand. Generated days
+// are judged in printed.tests, and the owner's examples are in the *_cases.tests files.
 import random
 import system { FakeEnv, FakeLog, FakeStdin, FakeStdout }
 import unix { FakeStderr }
 import server/scenarios { CommandResult, run_command }
-import ./day { Day, Hours, Limits, Slot }
-import ./model { Figures }
-import ./samples { Sketch, clock, file_text, large_day, limits_text, random_limits }
+import ./day { Hours }
+import ./samples { Sketch, clock, file_text, limits_text, random_limits }
 import ./tool { expect_run, refusal, with_tool }
 
 // Every visit is pinned, so the figures can be worked out by hand.
@@ -226,223 +226,6 @@ test "a file gives what it would with its starts retyped, and tells of each that
     expect run_command("-", input: as_typed)
       == CommandResult { ..expected, stderr: notes + expected.stderr }
   })
-}
-
-// The proofs end where printing begins, so this reads the rules off the page.
-test "the printed template keeps every rule" (sketch: Sketch) with scenarios {
-  (day, starting) = sketch.day_and_template()
-  with_tool(() => {
-    outcome = run_command("-", input: file_text(day, starting))
-    expect outcome.exit_code == 0 and outcome.stderr == ""
-
-    lines = outcome.stdout.lines()
-    rows = lines.filter(line => line.get(2) == ':' and not line.contains("lunch"))
-    expect rows.size == starting.size
-    for visit in day.visits {
-      expect rows.count(row => row.contains(visit.name)) == visit.count
-    }
-
-    for pin in day.pins {
-      expect rows.any(
-        row => row.starts_with("{clock(pin.start)}  {day.visits[pin.visit].name} (pinned)")
-      )
-    }
-
-    expect rows.count(row => row.contains("(pinned)")) == day.pins.size
-
-    // Lunch has a row of its own, between the morning's and the afternoon's.
-    timed = lines.filter(line => line.get(2) == ':')
-    expect timed.is_sorted()
-    expect timed.first_where(line => line.contains("lunch")).map(line => Text(line))
-      == day.hours.lunch.map(lunch => "{clock(lunch.from)}  -- lunch --")
-
-    var starts = List<Text>()
-    for time in day.hours.open.from..day.hours.open.until by day.hours.grid {
-      if day.hours.lunch is some(lunch) and lunch.from <= time < lunch.until { continue }
-      if rows.any(row => row.starts_with(clock(time))) { starts.push(clock(time)) }
-    }
-
-    expect rows.map(row => Text(row[..5])) == starts
-
-    if not starting.is_empty() {
-      cost_line = lines.first_where(line => line.starts_with("Expected cost")) else ""
-      costs = cost_line.words().filter_map(word => word.to_float())
-      expect costs.size == 2 and costs[0] <= costs[1]
-    }
-  })
-}
-
-// Returns each printed slot, and the words beside it.
-fn read_rows(day: Day, page: Str) -> List<(Slot, List<Text>)> {
-  rows = page.lines().filter(line => line.get(2) == ':' and not line.contains("lunch"))
-  rows.map(row => {
-    hour = row[..2].to_int() else panic("a row begins with its hour")
-    minute = row[3..5].to_int() else panic("the minute comes next")
-    visit = day.visits.find_where(known => row[7..].starts_with("{known.name} "))
-      else panic("a row names its visit type")
-    rest = row[7 + day.visits[visit].name.size..].trim_prefix(" (pinned)")
-    cells = rest.words().map(word => Text(word))
-    (Slot { start: hour * 60 + minute, visit }, cells)
-  })
-}
-
-// Whether the text is the exact figure, rounded to this many places.
-fn is_rounded(text: Str, exact: F64, places: Int) -> Bool {
-  text.to_float() is some(printed)
-    and text.cut('.').1?.size == places
-    and (printed - exact).abs() <= 0.5 / (10.0).powi(places) + 1.0e-8
-}
-
-fn is_percentage(text: Str, exact: F64) -> Bool {
-  match text {
-    "0.0%" => exact == 0.0
-    "<0.1%" => 0.0 < exact < 0.001
-    ">99.9%" => 0.999 < exact < 1.0
-    "100.0%" => exact > 1.0 - 1.0e-11
-    else => text.strip_suffix("%") is some(digits) and is_rounded(digits, 100.0 * exact, 1)
-  }
-}
-
-// Returns the words that follow a label in the summary, one for each column.
-fn summary_cells(page: Str, label: Str) -> List<Text> {
-  rest = page.lines().filter_map(line => line.strip_prefix("{label} ")).first()
-    else panic("the summary has each label")
-  rest.words().map(word => Text(word))
-}
-
-fn expect_summary(day: Day, page: Str, columns: [Figures]) {
-  closing = clock(day.hours.open.until)
-  expect summary_cells(page, "Expected cost").size == columns.size
-  for column, figures in columns {
-    chance = summary_cells(page, "Chance of finishing after {closing}")[column]
-    expect is_percentage(chance, figures.late_chance)
-    expect is_rounded(summary_cells(page, "Expected cost")[column], figures.cost(day.costs), 2)
-
-    minutes: List<(Text, F64)> = [
-      ("Expected waiting, all patients", figures.waiting),
-      ("Expected idle chair time", figures.idle),
-      ("Expected overtime in lunch", figures.in_lunch),
-      ("Expected overtime after {closing}", figures.after_close),
-    ]
-    for (label, exact) in minutes {
-      expect is_rounded(summary_cells(page, label)[column], exact, 1)
-    }
-  }
-}
-
-// Runs the program, reads the template off its page, and compares every figure with the model's.
-fn expect_true_figures(day: Day, starting: [Slot], figures_for: fn([Slot]) -> Figures) {
-  page = run_command("-", input: file_text(day, starting)).stdout
-  rows = read_rows(day, page)
-  expect rows.size == day.visits.sum(visit => visit.count)
-  expect day.pins.all(pin => rows.any(row => row.0 == pin))
-
-  figures = figures_for(rows.map(row => row.0))
-  for at, (_, cells) in rows {
-    expect cells.size == 3
-    expect is_rounded(cells[0], figures.average_wait(at), 1)
-    expect cells[1].to_int() is some(median) and figures.is_shortest_wait(at, median, 0.5)
-    expect cells[2].to_int() is some(most) and figures.is_shortest_wait(at, most, 0.9)
-  }
-
-  var columns: List<Figures> = [figures]
-  if not starting.is_empty() { columns.push(figures_for(starting)) }
-  expect_summary(day, page, columns)
-  expect columns.all(other => figures.cost(day.costs) <= other.cost(day.costs) + 1.0e-8)
-}
-
-test "every printed figure agrees with playing out the printed template" (
-  sketch: Sketch,
-  is_given: Bool,
-) with scenarios {
-  (day, template) = sketch.day_and_template()
-  starting: List<Slot> = if is_given { template } else { [] }
-  with_tool(() => expect_true_figures(day, starting, slots => model.play_out(day, slots)))
-}
-
-// Every slot is pinned, which spares the search.
-test "every printed figure agrees with the model on days of a real size" (seed: u32)
-    with scenarios {
-  (unpinned_day, template) = large_day(seed, most: 24)
-  day = Day { ..unpinned_day, pins: template }
-  with_tool(() => expect_true_figures(day, template, slots => model.play_merged(day, slots)))
-}
-
-fn verdicts_in(page: Str, label: Str) -> List<Text>? {
-  if page.contains("\n{label} ") { summary_cells(page, label) } else { none }
-}
-
-fn expected_verdicts(is_given: Bool, excesses: [Int]) -> List<Text>? {
-  if not is_given { return none }
-  excesses.map(excess => if excess == 0 { "kept" } else { "missed" })
-}
-
-// Runs the program with these limits and without them, and judges each column by the model.
-fn expect_true_verdicts(
-  day: Day,
-  limits: Limits,
-  starting: [Slot],
-  figures_for: fn([Slot]) -> Figures,
-) {
-  outcome = run_command("-", input: file_text(day, starting) + limits_text(day, limits))
-  page = outcome.stdout
-  rows = read_rows(day, page)
-  var templates: List<List<Slot>> = [rows.map(row => row.0)]
-  expect rules.find_breach(day, templates[0]) is none
-  if not starting.is_empty() { templates.push(starting) }
-  if limits != Limits {} {
-    templates.push(
-      read_rows(day, run_command("-", input: file_text(day, [])).stdout).map(row => row.0)
-    )
-  }
-
-  columns = templates.map(slots => figures_for(slots))
-  expect_summary(day, page, columns)
-
-  has_wait = limits.wait is not none or limits.by_visit.size > 0
-  overs = List.filled_by(columns.size, at => columns[at].minutes_over(limits, templates[at]))
-  for at, (slot, cells) in rows {
-    limit = model.wait_limit(limits, slot.visit).map(minutes => "{minutes}") else "-"
-    expected = if not has_wait { "" } else if overs[0][at] > 0 { "{limit} missed" } else { limit }
-    expect cells[3..].join(" ") == expected
-  }
-
-  minutes = overs.map(over => over.sum())
-  points = columns.map(figures => figures.points_over(limits))
-  expect verdicts_in(page, "Wait limits") == expected_verdicts(has_wait, minutes)
-  expect verdicts_in(page, "Late limit") == expected_verdicts(limits.late is not none, points)
-  expect outcome.exit_code == if minutes[0] > 0 or points[0] > 0 { 4 } else { 0 }
-  expect outcome.stderr.contains("wait limit") == (minutes[0] > 0)
-  expect outcome.stderr.contains("late limit") == (points[0] > 0)
-
-  // The result never scores worse than another column.
-  for at, other in columns {
-    expect (minutes[0], points[0]) <= (minutes[at], points[at])
-    if (minutes[0], points[0]) == (minutes[at], points[at]) {
-      expect columns[0].cost(day.costs) <= other.cost(day.costs) + 1.0e-8
-    }
-  }
-}
-
-test "what's printed about limits agrees with playing out each template" (
-  sketch: Sketch,
-  is_given: Bool,
-  seed: u32,
-) with scenarios {
-  (day, template) = sketch.day_and_template()
-  starting: List<Slot> = if is_given { template } else { [] }
-  limits = random_limits(seed, day)
-  with_tool(() => expect_true_verdicts(day, limits, starting, slots => model.play_out(day, slots)))
-}
-
-test "what's printed about limits agrees with the model on days of a real size" (seed: u32)
-    with scenarios {
-  (unpinned_day, template) = large_day(seed, most: 24)
-  day = Day { ..unpinned_day, pins: template }
-  limits = random_limits(seed, day)
-  with_tool(
-    () => expect_true_verdicts(day, limits, template, slots => model.play_merged(day, slots))
-  )
 }
 
 // Three checkups are over the general limit, and the filling is within its own.
