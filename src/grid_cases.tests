@@ -406,3 +406,83 @@ test "a pin at the end of lunch is refused if it's off the grid" with scenarios 
     """
   expect_run(day, refusal("a pin can't be kept: 12:45 isn't on the 10-minute grid from 11:00"))
 }
+
+test "one start is moved across lunch, and another onto its pin" with scenarios {
+  day = """
+    hours 11:00-13:20
+    lunch 11:55-12:00
+    grid 30
+    waiting-cost 1
+    idle-cost 2
+    visit exam
+    count 2
+    lengths 20:3 40:2
+    visit emergency
+    count 1
+    no-show 40%
+    lengths 30:1
+    pin 13:00 emergency
+    slot 11:54 exam
+    slot 11:00 exam
+    slot 13:05 emergency
+    """
+  page = """
+    Start  Visit               Average wait  Half wait at most  9 in 10 at most
+    11:00  exam                         0.0                  0                0
+    11:55  -- lunch --
+    12:00  exam                         0.0                  0                0
+    13:00  emergency (pinned)           0.0                  0                0
+
+                                     This template  Starting template
+    Chance of finishing after 13:20          60.0%              60.0%
+    Expected waiting, all patients             0.0                0.0
+    Expected idle chair time                  59.0               59.0
+    Expected overtime in lunch                 0.0                0.0
+    Expected overtime after 13:20              6.0                6.0
+    Expected cost                           136.00             136.00
+
+    Waits and other lengths are in minutes.
+
+    """
+  warnings: List<Text> = [
+    "line 14: 11:54 was moved to 12:00, the nearest time on the grid",
+    "line 16: 13:05 was moved to 13:00, the nearest time on the grid",
+  ]
+  expect_run(day, report_with_warnings(page, warnings))
+}
+
+test "a moved start is told before the warning that a count is wrong" with scenarios {
+  day = """
+    hours 09:00-10:10
+    grid 10
+    waiting-cost 1
+    idle-cost 2
+    visit exam
+    count 3
+    no-show 10%
+    lengths 10:2 20:3
+    slot 09:00 exam
+    slot 09:25 exam
+    """
+  page = """
+    Start  Visit  Average wait  Half wait at most  9 in 10 at most
+    09:00  exam            0.0                  0                0
+    09:10  exam            5.4                 10               10
+    09:30  exam            2.9                  0               10
+
+    Chance of finishing after 10:10   0.0%
+    Expected waiting, all patients     7.5
+    Expected idle chair time           4.1
+    Expected overtime in lunch         0.0
+    Expected overtime after 10:10      0.0
+    Expected cost                    15.72
+
+    Waits and other lengths are in minutes.
+
+    """
+  warnings: List<Text> = [
+    "line 10: 09:25 was moved to 09:20, the nearest time on the grid",
+    "the starting template was left out: counting pins, it has 2 of \"exam\", whose count is 3",
+  ]
+  expect_run(day, report_with_warnings(page, warnings))
+}

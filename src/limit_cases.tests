@@ -1,6 +1,6 @@
 // The owner's examples of limits, run through the real main.
 import server/scenarios { CommandResult }
-import ./tool { expect_run, report_that_misses }
+import ./tool { expect_run, refusal, report_that_misses }
 
 test "a late limit moves visits between morning and afternoon" with scenarios {
   day = """
@@ -344,4 +344,97 @@ test "a full day with every slot pinned keeps both limits" with scenarios {
 
     """
   expect_run(day, CommandResult { stdout: page })
+}
+
+test "a wait limit for a visit type whose count is 0 is kept" with scenarios {
+  day = """
+    hours 09:00-10:00
+    grid 10
+    waiting-cost 1
+    idle-cost 2
+    visit exam
+    count 3
+    lengths 10:0.59 20:0.4098 30:0.0002
+    visit crown
+    count 0
+    lengths 60:1
+    wait-limit 0 crown
+    """
+  page = """
+    Start  Visit  Average wait  Half wait at most  9 in 10 at most  Wait limit
+    09:00  exam            0.0                  0                0           -
+    09:10  exam            4.1                  0               10           -
+    09:20  exam            8.2                 10               20           -
+
+                                     This template  Without limits
+    Chance of finishing after 10:00          <0.1%           <0.1%
+    Expected waiting, all patients            12.3            12.3
+    Expected idle chair time                   0.0             0.0
+    Expected overtime in lunch                 0.0             0.0
+    Expected overtime after 10:00              0.0             0.0
+    Expected cost                            12.31           12.31
+    Wait limits                               kept            kept
+
+    Waits and other lengths are in minutes.
+
+    """
+  expect_run(day, CommandResult { stdout: page })
+}
+
+test "the general wait limit, a visit type's and the late limit are all named" with scenarios {
+  day = """
+    hours 09:00-10:00
+    grid 10
+    waiting-cost 1
+    idle-cost 2
+    visit exam
+    count 2
+    lengths 10:2 20:3
+    visit filling
+    count 2
+    lengths 20:3 30:2
+    pin 09:00 filling
+    pin 09:10 exam
+    pin 09:30 filling
+    late-limit 10%
+    wait-limit 5
+    wait-limit 1 filling
+    """
+  page = """
+    Start  Visit             Average wait  Half wait at most  9 in 10 at most  Wait limit
+    09:00  filling (pinned)           0.0                  0                0           1
+    09:10  exam (pinned)             14.0                 10               20           5  missed
+    09:30  filling (pinned)          10.0                 10               20           1  missed
+    09:50  exam                      14.0                 10               20           5  missed
+
+                                     This template  Without limits
+    Chance of finishing after 10:00          94.2%           94.2%
+    Expected waiting, all patients            38.0            38.0
+    Expected idle chair time                   0.0             0.0
+    Expected overtime in lunch                 0.0             0.0
+    Expected overtime after 10:00             20.0            20.0
+    Expected cost                            98.00           98.00
+    Wait limits                             missed          missed
+    Late limit                              missed          missed
+
+    Waits and other lengths are in minutes.
+
+    """
+  missed = "the wait limit of 5 minutes and the wait limit of 1 minute for \"filling\" "
+    + "and the late limit"
+  expect_run(day, report_that_misses(page, missed))
+}
+
+test "a word after a wait limit's number names a visit type" with scenarios {
+  day = """
+    hours 09:00-10:00
+    grid 10
+    waiting-cost 1
+    idle-cost 2
+    visit exam
+    count 2
+    lengths 10:2 20:3
+    wait-limit 30 minutes
+    """
+  expect_run(day, refusal("line 8: there's no visit type \"minutes\""))
 }
