@@ -127,18 +127,6 @@ test "no move breaks a rule" (seed: u32) {
   }
 }
 
-test "moving one slot by a grid step doesn't help" (sketch: Sketch) {
-  (day, start) = sketch.day_and_template()
-  slots = improve(day, start)
-  for at in 0..slots.size {
-    for steps in [-1, 1] {
-      var other = copy slots
-      other[at].start = Time.of(slots[at].start + steps * day.hours.grid) else continue
-      expect is_no_better(day, other, slots)
-    }
-  }
-}
-
 test "swapping two visits, or moving one to any other time, doesn't help" (sketch: Sketch) {
   (day, start) = sketch.day_and_template()
   slots = improve(day, start)
