@@ -36,6 +36,13 @@ pub fn short_day() -> Day {
   }
 }
 
+// Two checkups of 20 or 40 minutes, and nothing else.
+pub fn two_checkups(waiting: F64, idle: F64) -> Day {
+  var day = Day { ..short_day(), costs: Costs { waiting, idle, overtime: 0.0 } }
+  day.visits[filling].count = 0
+  day
+}
+
 // The times when a slot may start, found without the program's help.
 pub fn grid_times(hours: Hours) -> List<Int> {
   var times = List<Int>()

@@ -1,4 +1,4 @@
-# 52 slots, so the search makes its fewest attempts.
+# 52 slots, so the search makes its fewest restarts.
 hours 08:00-18:00
 lunch 12:30-13:15
 grid 5
