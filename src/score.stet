@@ -22,6 +22,13 @@ pub spec fn is_no_worse(one: Score, other: Score) -> Bool {
 pub fn Score.excess(self) -> (Int, Int) { (@wait_excess, @late_excess) }
 pub fn Score.keeps_limits(self) -> Bool { @wait_excess == 0 and @late_excess == 0 }
 
+// Any difference in cost counts here, while `is_gain` allows for rounding error.
+pub fn is_better(one: Score, other: Score) -> Bool {
+  claim result == not is_no_worse(other, one)
+
+  (one.excess(), one.cost) < (other.excess(), other.cost)
+}
+
 // A smaller share of the cost than this is rounding error, and no reason to move anybody.
 const least_gain = 1.0e-9
 

@@ -47,7 +47,10 @@ test "waits come before lateness, and lateness comes before cost" {
     ((wait_excess, late_excess, cost)) => Score { wait_excess, late_excess, cost }
   )
   for at, one in best_first {
-    for other_at, other in best_first { expect is_gain(other, one) == (at < other_at) }
+    for other_at, other in best_first {
+      expect is_better(one, other) == (at < other_at)
+      expect is_gain(other, one) == (at < other_at)
+    }
   }
 }
 

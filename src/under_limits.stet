@@ -8,7 +8,7 @@ import ./day { Day, Limits, Slot }
 import ./layout { can_be_booked }
 import ./restarts { first_layout }
 import ./rules { is_valid }
-import ./score { Precision, is_gain, is_no_worse, score }
+import ./score { Precision, is_better, is_gain, is_no_worse, score }
 
 // The number of runs, and the steps in each. A small day does better with many short runs.
 table effort(slot_count: Size) -> (Size, Size) {
@@ -60,9 +60,8 @@ fn climb_if_better(day: Day, limits: Limits, best: [Slot], other: [Slot]) -> Lis
   claim is_no_worse(score(day, limits, result), score(day, limits, best))
   claim is_no_worse(score(day, limits, result), score(day, limits, other))
 
-  improved = climb(day, other, limits)
-  (before, after) = (score(day, limits, best), score(day, limits, improved))
-  if (after.excess(), after.cost) < (before.excess(), before.cost) { improved } else { best }
+  climbed = climb(day, other, limits)
+  if is_better(score(day, limits, climbed), score(day, limits, best)) { climbed } else { best }
 }
 
 // One kind of limit can lead the search away from a template that keeps both, so this anneals under
