@@ -9,9 +9,10 @@ import ./day { Day, Limits, Slot }
 import ./day_file
 import ./layout
 import ./report
-import ./rules
+import ./rules { is_valid }
 import ./score { keeps_every_limit, score }
 import ./search
+import ./starting { check_starting }
 
 // Spaces a day's appointments to cut waiting, idle chair time and overtime.
 data Options {
@@ -52,14 +53,15 @@ fn run(options: Options) {
   // The starting template isn't used until each of its moves has been told.
   claim before search.plan(_, given) {
     last day_file.parse returned file
-      and given == file.starting
+      and given
+        == if file.starting is some(slots) and is_valid(file.day, slots) { slots } else { none }
       and every moved in file.moved { tell_move(moved) returned _ }
   }
 
   claim if Stderr.write returned :failed(_) { fails :write_failed(_) }
 
   text = read_text(options.file)
-  day_file.DayFile { day, starting, moved, limits } = day_file.parse(text) catch e {
+  day_file.DayFile { day, starting: given, moved, limits } = day_file.parse(text) catch e {
     fail Failure.bad_day(if e.line is some(line) { "line {line}: {e.message}" } else { e.message })
   }
 
@@ -67,6 +69,7 @@ fn run(options: Options) {
     fail Failure.bad_day(report.obstacle_text(day, obstacle))
   }
 
+  starting = check_starting(day, given)
   var is_warning_lost = false
   for start in moved {
     invariant if Stderr.write returned :failed(_) { is_warning_lost }
@@ -74,13 +77,13 @@ fn run(options: Options) {
     if not tell_move(start) { is_warning_lost = true }
   }
 
-  if starting is some(given) and rules.find_breach(day, given) is some(breach) {
+  if starting is :left_out(breach) {
     reason = report.breach_text(day, breach)
     if not warn("the starting template was left out: {reason}") { is_warning_lost = true }
   }
 
-  plan = search.plan(day, starting, limits)
-  io.write_stdout(report.template_text(day, limits, plan, starting)) catch e {
+  plan = search.plan(day, starting.usable(), limits)
+  io.write_stdout(report.template_text(day, limits, plan, starting.usable())) catch e {
     fail Failure.write_failed("the output is incomplete: {e.text()}")
   }
 

@@ -131,12 +131,10 @@ fn summary(day: Day, limits: Limits, slots: [Slot]) -> List<(Text, Text)> {
   figures + verdicts(day, limits, slots)
 }
 
-// A valid starting template gets a column of its own, and so does the template without limits.
+// A starting template gets a column of its own, and so does the template without limits.
 fn summary_table(day: Day, limits: Limits, plan: Plan, starting: List<Slot>?) -> Text {
   var columns: List<(Text, List<Slot>)> = [("This template", plan.slots)]
-  if starting is some(given) and rules.find_breach(day, given) is none {
-    columns.push(("Starting template", given))
-  }
+  if starting is some(given) { columns.push(("Starting template", given)) }
 
   if limits.has_any() { columns.push(("Without limits", plan.without_limits)) }
 
@@ -155,8 +153,9 @@ fn summary_table(day: Day, limits: Limits, plan: Plan, starting: List<Slot>?) ->
 pub fn template_text(day: Day, limits: Limits, plan: Plan, starting: List<Slot>?) -> Text {
   // Whatever finds the template, one that breaks a rule is never printed.
   proved require rules.is_valid(day, plan.slots)
-  proved require if starting is some(given) and rules.is_valid(day, given) {
-    is_no_worse(score(day, limits, plan.slots), score(day, limits, given))
+  proved require if starting is some(given) {
+    rules.is_valid(day, given)
+      and is_no_worse(score(day, limits, plan.slots), score(day, limits, given))
   }
 
   proved require not is_gain(

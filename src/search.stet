@@ -14,17 +14,17 @@ import ./under_limits { best_annealed, best_with_each_kind }
 // `without_limits` is the plan for the same day with no limits and no starting template.
 pub data Plan { slots: List<Slot>, without_limits: List<Slot> }
 
-// Returns the best template found. An invalid starting template is left out, and a valid one is
-// only given up for a real gain.
+// Returns the best template found. A starting template is only given up for a real gain.
 pub fn plan(day: Day, starting: List<Slot>?, limits: Limits = Limits {}) -> Plan {
   proved require can_be_booked(day)
+  proved require if starting is some(given) { is_valid(day, given) }
   claim is_valid(day, result.slots) and is_valid(day, result.without_limits)
-  claim if starting is some(given) and is_valid(day, given) {
+  claim if starting is some(given) {
     is_no_worse(score(day, limits, result.slots), score(day, limits, given))
   }
 
   // Nobody is moved for nothing.
-  claim if starting is some(given) and is_valid(day, given) {
+  claim if starting is some(given) {
     result.slots == given
       or not is_no_worse(score(day, limits, given), score(day, limits, result.slots))
   }
@@ -39,9 +39,7 @@ pub fn plan(day: Day, starting: List<Slot>?, limits: Limits = Limits {}) -> Plan
     keeps_every_limit(day, limits, result.slots)
   }
 
-  claim if starting is some(given)
-      and is_valid(day, given)
-      and keeps_every_limit(day, limits, given) {
+  claim if starting is some(given) and keeps_every_limit(day, limits, given) {
     keeps_every_limit(day, limits, result.slots)
       and expected_cost(day, result.slots) <= expected_cost(day, given)
   }
@@ -55,7 +53,7 @@ pub fn plan(day: Day, starting: List<Slot>?, limits: Limits = Limits {}) -> Plan
     score(day, limits, result.slots),
     score(day, limits, best_with_each_kind(day, limits, cheapest_climb(day))),
   )
-  claim if starting is some(given) and is_valid(day, given) {
+  claim if starting is some(given) {
     is_no_worse(score(day, limits, result.slots), score(day, limits, climb(day, given, limits)))
   }
 
@@ -72,7 +70,7 @@ pub fn plan(day: Day, starting: List<Slot>?, limits: Limits = Limits {}) -> Plan
 
   without_limits = cheapest_climb(day)
   fresh = best_with_each_kind(day, limits, without_limits)
-  if starting is some(given) and rules.find_breach(day, given) is none {
+  if starting is some(given) {
     improved = climb(day, given, limits)
     proof worse_is_no_gain(score(day, limits, improved), score(day, limits, fresh))
     if not is_gain(score(day, limits, improved), score(day, limits, fresh)) {
@@ -91,6 +89,7 @@ pub proof fn both_limits_are_no_worse_than_one(
   alone: Limits,
 ) {
   require can_be_booked(day), limits.has_wait(), limits.late is not none
+  require if starting is some(given) { is_valid(day, given) }
   require identical(alone, Limits { wait: limits.wait, by_visit: limits.by_visit })
     or identical(alone, Limits { late: limits.late })
   claim if plan(day, starting, limits) returns both and plan(day, none, alone) returns one {

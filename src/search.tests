@@ -2,6 +2,7 @@ import ./day { Bar, Costs, VisitLimit }
 import ./day_file
 import ./samples { Sketch, checkup, filling, random_limits, short_day, slot_at, two_checkups }
 import ./score { Score }
+import ./starting { check_starting }
 
 test "costly waiting spreads slots out, and costly idleness packs them" {
   expect plan(two_checkups(waiting: 3.0, idle: 1.0), none).slots
@@ -29,7 +30,8 @@ test "when nothing costs anything, nothing moves" {
 }
 
 test "an invalid starting template is left out, however cheap it is" {
-  expect plan(short_day(), [slot_at(11, 0, checkup)]).slots == plan(short_day(), none).slots
+  starting = check_starting(short_day(), [slot_at(11, 0, checkup)])
+  expect plan(short_day(), starting.usable()).slots == plan(short_day(), none).slots
 }
 
 test "a plan is valid, and no worse than the starting template" (sketch: Sketch) {
