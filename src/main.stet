@@ -3,16 +3,15 @@
 // Reads a day file, and prints a template for the day with a forecast of how it will run.
 import cli
 import io
-import system
 import unix { Stderr }
 import ./day { Day, Limits, Slot }
-import ./day_file
+import ./day_file { DayFile }
 import ./layout
+import ./messages { report_error }
 import ./report
-import ./rules { is_valid }
 import ./score { keeps_every_limit, score }
 import ./search
-import ./starting { check_starting }
+import ./starting { check_starting, valid_or_none }
 
 // Spaces a day's appointments to cut waiting, idle chair time and overtime.
 data Options {
@@ -29,6 +28,22 @@ fn read_text(file: cli.FileOrDash) -> Text {
   bytes.into_text() else fail Failure.bad_day("the file has to be plain text, saved as UTF-8")
 }
 
+// Refuses a file with a mistake, and a day that can't be booked.
+fn read_day(path: cli.FileOrDash) -> DayFile {
+  claim if succeeds { layout.can_be_booked(result.day) }
+
+  text = read_text(path)
+  file = day_file.parse(text) catch e {
+    fail Failure.bad_day(if e.line is some(line) { "line {line}: {e.message}" } else { e.message })
+  }
+
+  if layout.find_obstacle(file.day) is some(obstacle) {
+    fail Failure.bad_day(report.obstacle_text(file.day, obstacle))
+  }
+
+  file
+}
+
 fn check_limits(day: Day, limits: Limits, slots: [Slot]) {
   claim succeeds == keeps_every_limit(day, limits, slots)
 
@@ -37,63 +52,27 @@ fn check_limits(day: Day, limits: Limits, slots: [Slot]) {
   }
 }
 
-// Prints the message on standard error, with any control characters escaped, and returns whether
-// it was written.
-fn warn(message: Str) -> Bool {
-  Stderr.write("spacing: {system.unquoted_line(message)}\n") is :done
-}
-
-fn tell_move(moved: day_file.MovedStart) -> Bool {
-  claim Stderr.write.calls.size == 1
-
-  warn(report.moved_text(moved))
-}
-
 fn run(options: Options) {
-  // The starting template isn't used until each of its moves has been told.
+  // The search is given the starting template if that's valid, once each moved start has been told.
   claim before search.plan(_, given) {
     last day_file.parse returned file
-      and given
-        == if file.starting is some(slots) and is_valid(file.day, slots) { slots } else { none }
-      and every moved in file.moved { tell_move(moved) returned _ }
+      and given == valid_or_none(file.day, file.starting)
+      and every moved in file.moved { messages.warn_of_moved(moved) returned _ }
   }
 
   claim if Stderr.write returned :failed(_) { fails :write_failed(_) }
 
-  text = read_text(options.file)
-  day_file.DayFile { day, starting: given, moved, limits } = day_file.parse(text) catch e {
-    fail Failure.bad_day(if e.line is some(line) { "line {line}: {e.message}" } else { e.message })
-  }
-
-  if layout.find_obstacle(day) is some(obstacle) {
-    fail Failure.bad_day(report.obstacle_text(day, obstacle))
-  }
-
+  DayFile { day, starting: given, moved, limits } = read_day(options.file)
   starting = check_starting(day, given)
-  var is_warning_lost = false
-  for start in moved {
-    invariant if Stderr.write returned :failed(_) { is_warning_lost }
-
-    if not tell_move(start) { is_warning_lost = true }
-  }
-
-  if starting is :left_out(breach) {
-    reason = report.breach_text(day, breach)
-    if not warn("the starting template was left out: {reason}") { is_warning_lost = true }
-  }
+  are_warnings_written = messages.write_warnings(day, moved, starting)
 
   plan = search.plan(day, starting.usable(), limits)
   io.write_stdout(report.template_text(day, limits, plan, starting.usable())) catch e {
     fail Failure.write_failed("the output is incomplete: {e.text()}")
   }
 
-  if is_warning_lost { fail Failure.write_failed("a warning couldn't be written") }
+  if not are_warnings_written { fail Failure.write_failed("a warning couldn't be written") }
   check_limits(day, limits, plan.slots)
-}
-
-// Prints the message on standard error, with any control characters escaped, and returns the code.
-fn report_error(exit_code: u8, message: Str) -> u8 {
-  io.report(exit_code, "spacing: {system.unquoted_line(message)}")
 }
 
 fn main() -> u8 {
@@ -102,7 +81,7 @@ fn main() -> u8 {
     result != 0 or keeps_every_limit(day, limits, plan.slots)
   }
 
-  // No warning is lost without exit code 3. The log hides its failures, so it's only for errors.
+  // No warning is lost without exit code 3, and only errors go to the log.
   claim if Stderr.write returned :failed(_) { result == 3 }
   claim after Log.line(_) returned _ { result != 0 }
 

@@ -8,7 +8,7 @@ import ./rules { Breach }
 import ./score { is_gain, is_no_worse, keeps_late_limit, keeps_wait_limits, minutes_over, score }
 import ./search { Plan }
 
-pub fn breach_text(day: Day, breach: Breach) -> Text {
+fn breach_text(day: Day, breach: Breach) -> Text {
   match breach {
     :closed(time) => "{clock_text(time)} is outside the day's hours"
     :during_lunch(time) => "{clock_text(time)} is during lunch"
@@ -40,6 +40,10 @@ pub fn obstacle_text(day: Day, obstacle: Obstacle) -> Text {
       "the counts add up to {requested}, but the grid has room for {room}"
     }
   }
+}
+
+pub fn left_out_text(day: Day, breach: Breach) -> Text {
+  "the starting template was left out: {breach_text(day, breach)}"
 }
 
 pub fn moved_text(moved: MovedStart) -> Text {

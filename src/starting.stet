@@ -5,8 +5,12 @@ import ./rules { Breach, is_valid }
 
 pub type Starting = not_given | left_out(Breach) | valid(List<Slot>)
 
+pub spec fn valid_or_none(day: Day, given: List<Slot>?) -> List<Slot>? {
+  if given is some(slots) and is_valid(day, slots) { given } else { none }
+}
+
 pub fn check_starting(day: Day, given: List<Slot>?) -> Starting {
-  claim result.usable() == if given is some(slots) and is_valid(day, slots) { given } else { none }
+  claim result.usable() == valid_or_none(day, given)
   claim (result is :not_given) == (given is none)
 
   slots = given else return :not_given
