@@ -36,8 +36,6 @@ pub fn write_warnings(day: Day, moved: [MovedStart], starting: Starting) -> Bool
 
   var are_written = true
   for start in moved {
-    invariant if Stderr.write returned :failed(_) { not are_written }
-
     if not warn_of_moved(start) { are_written = false }
   }
 

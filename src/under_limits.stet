@@ -8,7 +8,7 @@ import ./day { Day, Limits, Slot }
 import ./layout { can_be_booked }
 import ./restarts { first_layout }
 import ./rules { is_valid }
-import ./score { Precision, is_better, is_gain, is_no_worse, score }
+import ./score { Precision, is_better, is_gain, is_no_worse, keeps_every_limit, score }
 
 // The number of runs, and the steps in each. A small day does better with many short runs.
 table effort(slot_count: Size) -> (Size, Size) {
@@ -70,11 +70,17 @@ pub fn best_with_each_kind(day: Day, limits: Limits, cheapest: [Slot]) -> List<S
   proved require can_be_booked(day) and is_valid(day, cheapest)
   claim is_valid(day, result)
   claim is_no_worse(score(day, limits, result), score(day, limits, cheapest))
+  claim if keeps_every_limit(day, limits, cheapest) { keeps_every_limit(day, limits, result) }
+  claim if not limits.has_any() { result == cheapest }
   claim if not limits.has_both() { result == best_annealed(day, limits, cheapest) }
   claim if limits.has_both() {
-    own = score(day, limits, result)
-    is_no_worse(own, score(day, limits, best_annealed(day, limits.wait_only(), cheapest)))
-      and is_no_worse(own, score(day, limits, best_annealed(day, limits.late_only(), cheapest)))
+    for_waits = best_annealed(day, limits.wait_only(), cheapest)
+    is_no_worse(score(day, limits, result), score(day, limits, for_waits))
+  }
+
+  claim if limits.has_both() {
+    for_lateness = best_annealed(day, limits.late_only(), cheapest)
+    is_no_worse(score(day, limits, result), score(day, limits, for_lateness))
   }
 
   var best = best_annealed(day, limits, cheapest)
