@@ -1,10 +1,13 @@
-// Reads a day file. Each line is a keyword and its value, and README.md lists them.
+// Builds a day from its file. Each line is a keyword and its value, and README.md lists them.
+part proofs/day_file
+
 import unicode
 import ./day {
   Bar, Chance, Costs, Day, Hours, Limits, Minutes, Slot, Span, Time, VisitLimit, VisitType,
   WaitLimit, Weight,
 }
 import ./grid { is_on_grid, moved_start }
+import ./text { cut_line, cut_word, plain_lines }
 import ./values
 
 // A slot line whose start was off the grid.
@@ -76,12 +79,6 @@ data BadLine { message: Text }
 fn set_once<T: Plain>(edit setting: T?, value: T) {
   if setting is not none { fail BadLine { message: "this was already given" } }
   setting = value
-}
-
-// Returns the first word, and the rest of the text. Words have one plain space between them.
-fn cut_word(text: Str) -> (Str, Str) {
-  (word, rest) = text.cut(' ')
-  (word, rest else "")
 }
 
 fn is_same_name(a: Str, b: Str) -> Bool { unicode.name_key(a) == unicode.name_key(b) }
@@ -276,63 +273,6 @@ fn Draft.finish(self) -> DayFile {
     moved: @moved_starts(hours),
     limits: @finish_limits(),
   }
-}
-
-// Returns a line's keyword and its value, without any comment.
-fn cut_line(line: Str) -> (Str, Str) { cut_word(line.cut('#').0.trim()) }
-
-// Returns the time and the name on a pin line, and none for any other line.
-fn pin_on(line: Str) -> (Time, Str)? {
-  (word, rest) = cut_line(line)
-  if not "pin".equals_no_case_ascii(word) { return none }
-  (time, name) = cut_word(rest)
-  (values.time(time) catch _ { return none }, name)
-}
-
-// Returns the time on a slot line, and none for any other line.
-fn start_on(line: Str) -> Time? {
-  (word, rest) = cut_line(line)
-  if not "slot".equals_no_case_ascii(word) { return none }
-  values.time(cut_word(rest).0) catch _ { return none }
-}
-
-spec fn has_start(starting: List<Slot>?, start: Int) -> Bool {
-  starting is some(slots) and any slot in slots { slot.start == start }
-}
-
-// The starting template has this line's start, and if that isn't as typed, the move is listed.
-spec fn is_kept_or_listed(file: DayFile, line: Int, typed: Time) -> Bool {
-  start = moved_start(file.day.hours, typed)
-  has_start(file.starting, start)
-    and (start == typed or any moved in file.moved {
-      moved.line == line and moved.typed == typed and moved.start == start
-    })
-}
-
-spec fn has_pin(day: Day, start: Int, name: Str) -> Bool {
-  any pin in day.pins {
-    pin.start == start
-      and pin.visit < day.visits.size
-      and is_same_name(day.visits[pin.visit].name, name)
-  }
-}
-
-// Unicode's other line breaks, with CR LF first so that it counts as one.
-const line_breaks: List<Text> = ["\r\n", "\r", "\u{B}", "\u{C}", "\u{85}", "\u{2028}", "\u{2029}"]
-
-// Some editors begin a file with one of these, so joining files can put them on any line.
-fn without_byte_order_marks(line: Str) -> Str {
-  var rest = line
-  while rest.strip_prefix("\u{FEFF}") is some(after) { rest = after }
-  rest
-}
-
-// Cuts the text wherever an editor may show a new line, or a comment could hide the line after it.
-// Spaces all look alike, so any run of them becomes one plain space.
-fn plain_lines(text: Str) -> List<Text> {
-  var plain = Text(text)
-  for line_break in line_breaks { plain = plain.replace(line_break, "\n") }
-  plain.lines().map(line => unicode.words(without_byte_order_marks(line)).join(" "))
 }
 
 pub fn parse(text: Str) -> DayFile { parse_lines(plain_lines(text)) }
