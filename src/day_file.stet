@@ -208,24 +208,26 @@ fn Draft.finish_slot(self, slot: SlotDraft) -> Slot {
 }
 
 // A pin belongs to the starting template, whether or not a slot line repeats it.
-fn Draft.finish_starting(self, hours: Hours, pins: [Slot]) -> List<Slot>? {
+fn Draft.finish_starting(self, on_grid: [SlotDraft], pins: [Slot]) -> List<Slot>? {
   claim if succeeds {
-    every slot in @slots { has_start(result, moved_start(hours, slot.start)) }
+    every slot in on_grid { has_start(result, slot.start) }
   }
 
-  if @slots.is_empty() { return none }
-  var slots =
-    @slots.map(slot => Slot { ..@finish_slot(slot), start: moved_start(hours, slot.start) })
+  if on_grid.is_empty() { return none }
+  var slots = on_grid.map(slot => @finish_slot(slot))
   for pin in pins { slots.push_unique(pin) }
   slots.sorted_by(slot => slot.start)
 }
 
-fn Draft.moved_starts(self, hours: Hours) -> List<MovedStart> {
-  @slots
-    .map(slot => MovedStart {
-      line: slot.line,
-      typed: slot.start,
-      start: moved_start(hours, slot.start),
+// Lists the slot lines whose starts aren't the same in `on_grid` as they were typed.
+fn Draft.moved_starts(self, on_grid: [SlotDraft]) -> List<MovedStart> {
+  require on_grid.size == @slots.size
+
+  List
+    .filled_by(@slots.size, at => MovedStart {
+      line: @slots[at].line,
+      typed: @slots[at].start,
+      start: on_grid[at].start,
     })
     .filter(moved => moved.start != moved.typed)
 }
@@ -267,10 +269,11 @@ fn Draft.finish(self) -> DayFile {
       and is_same_name(visits[pins[at].visit].name, @pins[at].name)
   }
 
+  on_grid = @slots.map(slot => SlotDraft { ..slot, start: moved_start(hours, slot.start) })
   DayFile {
     day: Day { hours, costs, visits, pins },
-    starting: @finish_starting(hours, pins),
-    moved: @moved_starts(hours),
+    starting: @finish_starting(on_grid, pins),
+    moved: @moved_starts(on_grid),
     limits: @finish_limits(),
   }
 }
