@@ -32,17 +32,17 @@ fn adjusted(markup: F64, is_missed: Bool, steps: Size) -> F64 {
   (markup * factor).clamp(lowest_markup, highest_markup)
 }
 
-// `usual_cost` only sets the scale, so any scale will do for a day that costs nothing.
+// `cost_scale` is what the best template so far costs. Any scale will do while that's nothing.
 type Prices {
   precision: Precision,
-  usual_cost: F64 = 1.0,
+  cost_scale: F64 = 1.0,
   wait_markup: F64 = 1.0,
   late_markup: F64 = 1.0,
 }
 
 fn Prices.adjust(edit self, current: Score, best: Score, steps: Size) {
   // Keeping the limits can cost a hundred times as much as ignoring them, so the scale follows.
-  if best.cost > 0.0 { @usual_cost = best.cost }
+  if best.cost > 0.0 { @cost_scale = best.cost }
 
   @wait_markup = adjusted(@wait_markup, current.wait_excess > 0, steps)
   @late_markup = adjusted(@late_markup, current.late_excess > 0, steps)
@@ -52,7 +52,7 @@ fn Prices.adjust(edit self, current: Score, best: Score, steps: Size) {
 // Turns a score into one number, so that a limit can be traded for cost on the way.
 fn Prices.total(self, scored: Score) -> F64 {
   points = F64(scored.late_excess) / @precision.steps_per_point
-  scored.cost / @usual_cost
+  scored.cost / @cost_scale
     + @wait_markup * minute_price * F64(scored.wait_excess)
     + @late_markup * point_price * points
 }

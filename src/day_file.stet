@@ -6,19 +6,19 @@ import ./day {
   Bar, Chance, Costs, Day, Hours, Limits, Minutes, Slot, Span, Time, VisitLimit, VisitType,
   WaitLimit, Weight,
 }
-import ./grid { is_on_grid, moved_start }
+import ./grid { is_on_grid, snapped_start }
 import ./text { cut_line, cut_word, plain_lines }
 import ./values
 
-// A slot line whose start was off the grid.
-pub data MovedStart { line: Int, typed: Time, start: Time }
+// A slot line whose start was snapped to the grid.
+pub data Snap { line: Int, typed: Time, start: Time }
 
 // `starting` is the starting template, earliest first and with the pins in it. It may be invalid.
-// `moved` lists the starts in it that aren't as they were typed, in the order of the file.
+// `snaps` lists the starts in it that aren't as they were typed, in the order of the file.
 pub data DayFile {
   day: Day,
   starting: List<Slot>?,
-  moved: List<MovedStart> = [],
+  snaps: List<Snap> = [],
   limits: Limits = Limits {},
 }
 
@@ -220,16 +220,16 @@ fn Draft.finish_starting(self, on_grid: [SlotDraft], pins: [Slot]) -> List<Slot>
 }
 
 // Lists the slot lines whose starts aren't the same in `on_grid` as they were typed.
-fn Draft.moved_starts(self, on_grid: [SlotDraft]) -> List<MovedStart> {
+fn Draft.snaps(self, on_grid: [SlotDraft]) -> List<Snap> {
   require on_grid.size == @slots.size
 
   List
-    .filled_by(@slots.size, at => MovedStart {
+    .filled_by(@slots.size, at => Snap {
       line: @slots[at].line,
       typed: @slots[at].start,
       start: on_grid[at].start,
     })
-    .filter(moved => moved.start != moved.typed)
+    .filter(snap => snap.start != snap.typed)
 }
 
 fn Draft.finish_limits(self) -> Limits {
@@ -250,9 +250,9 @@ fn Draft.finish(self) -> DayFile {
   }
 
   claim if succeeds {
-    every moved in result.moved {
-      not is_on_grid(result.day.hours, moved.typed)
-        and any slot in @slots { slot.line == moved.line and slot.start == moved.typed }
+    every snap in result.snaps {
+      not is_on_grid(result.day.hours, snap.typed)
+        and any slot in @slots { slot.line == snap.line and slot.start == snap.typed }
     }
   }
 
@@ -269,11 +269,11 @@ fn Draft.finish(self) -> DayFile {
       and is_same_name(visits[pins[at].visit].name, @pins[at].name)
   }
 
-  on_grid = @slots.map(slot => SlotDraft { ..slot, start: moved_start(hours, slot.start) })
+  on_grid = @slots.map(slot => SlotDraft { ..slot, start: snapped_start(hours, slot.start) })
   DayFile {
     day: Day { hours, costs, visits, pins },
     starting: @finish_starting(on_grid, pins),
-    moved: @moved_starts(on_grid),
+    snaps: @snaps(on_grid),
     limits: @finish_limits(),
   }
 }
@@ -288,7 +288,7 @@ fn parse_lines(lines: [Text]) -> DayFile {
     }
   }
 
-  // No start is lost or moved in silence, and only a slot line that's off the grid has a move.
+  // No start is lost or snapped in silence, and only one that's off the grid is listed as a snap.
   claim if succeeds {
     every at, line in lines {
       if start_on(line) is some(typed) { is_kept_or_listed(result, at + 1, typed) }
@@ -296,10 +296,10 @@ fn parse_lines(lines: [Text]) -> DayFile {
   }
 
   claim if succeeds {
-    every moved in result.moved {
-      1 <= moved.line <= lines.size
-        and start_on(lines[moved.line - 1]) == moved.typed
-        and not is_on_grid(result.day.hours, moved.typed)
+    every snap in result.snaps {
+      1 <= snap.line <= lines.size
+        and start_on(lines[snap.line - 1]) == snap.typed
+        and not is_on_grid(result.day.hours, snap.typed)
     }
   }
 

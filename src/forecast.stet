@@ -135,7 +135,7 @@ pub fn forecast(day: Day, slots: [Slot]) -> Forecast {
   Forecast { waits, totals: chair.totals, late_chance }
 }
 
-// A template's score, where lower is better.
+// What the template's waiting, idle time and overtime cost on an average day.
 pub fn expected_cost(day: Day, slots: [Slot]) -> Cost {
   forecast(day, slots).totals.cost(day.costs)
 }

@@ -1,4 +1,5 @@
-// Moves the starts of a starting template onto the booking grid.
+// Snaps the starts of a starting template to the booking grid. The desk is told that such a start
+// "was moved", but in the code a move is always a step of the search.
 import ./day { Hours, Time, minutes_per_day }
 import ./rules { is_bookable }
 
@@ -24,7 +25,7 @@ fn bookable_time(hours: Hours, minutes: Int) -> Time? {
 // Returns the nearest time that can be booked, if there is one and the start's only fault is that
 // it's off the grid, and otherwise the start itself. Another slot may have that time, so the
 // template still has to be checked.
-pub fn moved_start(hours: Hours, start: Time) -> Time {
+pub fn snapped_start(hours: Hours, start: Time) -> Time {
   claim if is_on_grid(hours, start) or not is_working_time(hours, start) { result == start }
   claim every time in 0..=minutes_per_day {
     if is_working_time(hours, start) and is_bookable(hours, time) {
@@ -32,7 +33,7 @@ pub fn moved_start(hours: Hours, start: Time) -> Time {
     }
   }
 
-  // No move books a patient during lunch, outside the hours or off the grid.
+  // No snap books a patient during lunch, outside the hours or off the grid.
   claim result == start or is_bookable(hours, result)
 
   if rules.start_breach(hours, start) is not some(:off_grid(_)) { return start }

@@ -45,7 +45,7 @@ test "a book in quarter hours is compared on a 10-minute grid" with scenarios {
   expect_run(day, report_with_warnings(page, warnings))
 }
 
-test "moves are told in the file's order, and a tie keeps the moved template" with scenarios {
+test "snaps are told in the file's order, and a tie keeps the snapped template" with scenarios {
   day = """
     hours 08:00-10:00
     grid 10
@@ -129,7 +129,7 @@ test "the grid counts from opening, in the afternoon too" with scenarios {
   expect_run(day, report_with_warnings(page, warnings))
 }
 
-test "the starting template's figures and verdicts are for the moved times" with scenarios {
+test "the starting template's figures and verdicts are for the snapped times" with scenarios {
   day = """
     hours 08:00-09:20
     grid 10
@@ -175,7 +175,7 @@ test "the starting template's figures and verdicts are for the moved times" with
   expect_run(day, report_with_warnings(page, warnings))
 }
 
-test "a start during lunch isn't moved" with scenarios {
+test "a start during lunch isn't snapped" with scenarios {
   day = """
     hours 11:00-14:00
     lunch 12:00-13:00
@@ -208,7 +208,7 @@ test "a start during lunch isn't moved" with scenarios {
   expect_run(day, report_with_warnings(page, warnings))
 }
 
-test "a start before opening isn't moved" with scenarios {
+test "a start before opening isn't snapped" with scenarios {
   day = """
     hours 08:00-09:00
     grid 10
@@ -239,7 +239,7 @@ test "a start before opening isn't moved" with scenarios {
   expect_run(day, report_with_warnings(page, warnings))
 }
 
-test "a start at the end of lunch moves later, and the template is kept" with scenarios {
+test "a start at the end of lunch snaps later, and the template is kept" with scenarios {
   day = """
     hours 11:00-13:40
     lunch 12:00-12:45
@@ -284,7 +284,7 @@ test "a start at the end of lunch moves later, and the template is kept" with sc
   expect_run(day, report_with_warnings(page, warnings))
 }
 
-test "starts move away from lunch and closing" with scenarios {
+test "starts snap away from lunch and closing" with scenarios {
   day = """
     hours 08:00-17:00
     lunch 12:00-12:41
@@ -407,7 +407,7 @@ test "a pin at the end of lunch is refused if it's off the grid" with scenarios 
   expect_run(day, refusal("a pin can't be kept: 12:45 isn't on the 10-minute grid from 11:00"))
 }
 
-test "one start is moved across lunch, and another onto its pin" with scenarios {
+test "one start is snapped across lunch, and another onto its pin" with scenarios {
   day = """
     hours 11:00-13:20
     lunch 11:55-12:00
@@ -451,7 +451,7 @@ test "one start is moved across lunch, and another onto its pin" with scenarios 
   expect_run(day, report_with_warnings(page, warnings))
 }
 
-test "a moved start is told before the warning that a count is wrong" with scenarios {
+test "a snapped start is told before the warning that a count is wrong" with scenarios {
   day = """
     hours 09:00-10:10
     grid 10

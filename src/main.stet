@@ -53,18 +53,18 @@ fn check_limits(day: Day, limits: Limits, slots: [Slot]) {
 }
 
 fn run(options: Options) {
-  // The search is given the starting template if that's valid, once each moved start has been told.
+  // The search is given the starting template if that's valid, once each snap has been told.
   claim before search.plan(_, given) {
     last day_file.parse returned file
       and given == valid_or_none(file.day, file.starting)
-      and every moved in file.moved { messages.warn_of_moved(moved) returned _ }
+      and every snap in file.snaps { messages.warn_of_snap(snap) returned _ }
   }
 
   claim if Stderr.write returned :failed(_) { fails :write_failed(_) }
 
-  DayFile { day, starting: given, moved, limits } = read_day(options.file)
+  DayFile { day, starting: given, snaps, limits } = read_day(options.file)
   starting = check_starting(day, given)
-  are_warnings_written = messages.write_warnings(day, moved, starting)
+  are_warnings_written = messages.write_warnings(day, snaps, starting)
 
   plan = search.plan(day, starting.usable(), limits)
   io.write_stdout(report.template_text(day, limits, plan, starting.usable())) catch e {

@@ -140,11 +140,11 @@ test "an invalid starting template is left out with a warning" with scenarios {
   })
 }
 
-fn move_note(line: Int, typed: Str, start: Str) -> Text {
+fn snap_warning(line: Int, typed: Str, start: Str) -> Text {
   "spacing: line {line}: {typed} was moved to {start}, the nearest time on the grid\n"
 }
 
-test "a move to a time that's taken is told, and the template is left out" with scenarios {
+test "a snap to a time that's taken is told, and the template is left out" with scenarios {
   (typed, start, reason) = each(
     ("11:03", "11:00", "counting pins, it has more than one slot at 11:00"),
     ("13:03", "13:00", "counting pins, it has more than one slot at 13:00"),
@@ -152,47 +152,47 @@ test "a move to a time that's taken is told, and the template is left out" with 
   with_tool(() => {
     expect run_with_starting("slot 11:00 checkup\nslot {typed} checkup") == CommandResult {
       stdout: run_with_starting("").stdout,
-      stderr: move_note(16, typed, start)
+      stderr: snap_warning(16, typed, start)
         + "spacing: the starting template was left out: {reason}\n",
     }
   })
 }
 
-test "a start just before lunch or closing moves earlier, and the template is kept" with scenarios {
+test "a start just before lunch or closing snaps earlier, and the template is kept" with scenarios {
   (typed, start) = each(("11:58", "11:50"), ("13:58", "13:50"))
   with_tool(() => {
     expect run_with_starting("slot 11:00 checkup\nslot {typed} checkup") == CommandResult {
       stdout: run_with_starting("slot 11:00 checkup\nslot {start} checkup").stdout,
-      stderr: move_note(16, typed, start),
+      stderr: snap_warning(16, typed, start),
     }
   })
 }
 
-test "a start that's moved onto a pin of its own type is that pin" with scenarios {
+test "a start that's snapped onto a pin of its own type is that pin" with scenarios {
   with_tool(() => {
     expect run_with_starting("slot 11:00 checkup\nslot 11:30 checkup\nslot 13:05 filling")
-      == CommandResult { stdout: compared_report, stderr: move_note(17, "13:05", "13:00") }
+      == CommandResult { stdout: compared_report, stderr: snap_warning(17, "13:05", "13:00") }
   })
 }
 
-test "a pin isn't moved, even if a slot line repeats it" with scenarios {
+test "a pin isn't snapped, even if a slot line repeats it" with scenarios {
   with_tool(() => {
     expect run_with_starting("slot 11:00 checkup\nslot 11:35 checkup\npin 11:35 checkup")
       == refusal("a pin can't be kept: 11:35 isn't on the 10-minute grid from 11:00")
   })
 }
 
-test "a start whose nearest grid time is after midnight moves earlier" with scenarios {
+test "a start whose nearest grid time is after midnight snaps earlier" with scenarios {
   day = "hours 23:00-24:00\ngrid 35\nwaiting-cost 1\nidle-cost 1\nvisit a\ncount 1\nlengths 5:1"
   with_tool(() => {
     expect run_command("-", input: "{day}\nslot 23:59 a") == CommandResult {
       stdout: run_command("-", input: "{day}\nslot 23:35 a").stdout,
-      stderr: move_note(8, "23:59", "23:35"),
+      stderr: snap_warning(8, "23:59", "23:35"),
     }
   })
 }
 
-// Moves a start by hand, by trying every time that can be booked.
+// Snaps a start by hand, by trying every time that can be booked.
 fn retyped(hours: Hours, typed: Int) -> Int {
   if typed < hours.open.from or typed >= hours.open.until { return typed }
   if hours.lunch is some(lunch) and lunch.from <= typed < lunch.until { return typed }
@@ -216,7 +216,7 @@ test "a file gives what it would with its starts retyped, and tells of each that
     as_typed.add("slot {clock(typed)} {day.visits[slot.visit].name}\n")
     by_hand.add("slot {clock(start)} {day.visits[slot.visit].name}\n")
     if start != typed {
-      notes.add(move_note(as_typed.lines().size, clock(typed), clock(start)))
+      notes.add(snap_warning(as_typed.lines().size, clock(typed), clock(start)))
     }
   }
 

@@ -5,7 +5,7 @@ import io
 import system
 import unix { Stderr }
 import ./day { Day }
-import ./day_file { MovedStart }
+import ./day_file { Snap }
 import ./report
 import ./starting { Starting }
 
@@ -22,21 +22,21 @@ fn warn(message: Str) -> Bool { Stderr.write("{message_line(message)}\n") is :do
 
 // This is a function of its own so that claims can say which start was told. A call of `warn` would
 // only show them its text.
-fn warn_of_moved(moved: MovedStart) -> Bool {
+fn warn_of_snap(snap: Snap) -> Bool {
   claim Stderr.write.calls.size == 1
 
-  warn(report.moved_text(moved))
+  warn(report.snap_text(snap))
 }
 
-// Warns of each start that was moved, and then of a starting template that was left out. Returns
+// Warns of each start that was snapped, and then of a starting template that was left out. Returns
 // whether all of that was written.
-pub fn write_warnings(day: Day, moved: [MovedStart], starting: Starting) -> Bool {
-  claim every start in moved { warn_of_moved(start) returned _ }
+pub fn write_warnings(day: Day, snaps: [Snap], starting: Starting) -> Bool {
+  claim every snap in snaps { warn_of_snap(snap) returned _ }
   claim if Stderr.write returned :failed(_) { not result }
 
   var are_written = true
-  for start in moved {
-    if not warn_of_moved(start) { are_written = false }
+  for snap in snaps {
+    if not warn_of_snap(snap) { are_written = false }
   }
 
   if starting is :left_out(breach) and not warn(report.left_out_text(day, breach)) { return false }

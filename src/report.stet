@@ -1,7 +1,7 @@
 // Words the results, and the reasons for refusing a day, for the front desk.
 import unicode
 import ./day { Day, Limits, Slot, clock_text }
-import ./day_file { MovedStart }
+import ./day_file { Snap }
 import ./forecast { Wait }
 import ./layout { Obstacle }
 import ./rules { Breach }
@@ -46,9 +46,9 @@ pub fn left_out_text(day: Day, breach: Breach) -> Text {
   "the starting template was left out: {breach_text(day, breach)}"
 }
 
-pub fn moved_text(moved: MovedStart) -> Text {
-  (typed, start) = (clock_text(moved.typed), clock_text(moved.start))
-  "line {moved.line}: {typed} was moved to {start}, the nearest time on the grid"
+pub fn snap_text(snap: Snap) -> Text {
+  (typed, start) = (clock_text(snap.typed), clock_text(snap.start))
+  "line {snap.line}: {typed} was moved to {start}, the nearest time on the grid"
 }
 
 // A chance is only printed as 0% or 100% if it's that to within rounding error.

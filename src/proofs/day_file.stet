@@ -21,12 +21,12 @@ spec fn has_start(starting: List<Slot>?, start: Int) -> Bool {
   starting is some(slots) and any slot in slots { slot.start == start }
 }
 
-// The starting template has this line's start, and if that isn't as typed, the move is listed.
+// The starting template has this line's start, and if that isn't as typed, the snap is listed.
 spec fn is_kept_or_listed(file: DayFile, line: Int, typed: Time) -> Bool {
-  start = moved_start(file.day.hours, typed)
+  start = snapped_start(file.day.hours, typed)
   has_start(file.starting, start)
-    and (start == typed or any moved in file.moved {
-      moved.line == line and moved.typed == typed and moved.start == start
+    and (start == typed or any snap in file.snaps {
+      snap.line == line and snap.typed == typed and snap.start == start
     })
 }
 
