@@ -1,41 +1,43 @@
 #!/bin/sh
 # Holds the search under limits to its quality on days of a real size.
 set -eu
+. "$(dirname "$0")/helpers.sh"
 
-days=$(dirname "$0")/days
-
-fail() {
-  echo "$1"
-  cat day out
-  exit 1
-}
-
-# Plans day $1 with the limit lines $2. It has to keep them all, and cost at most $3.
+# Plans the day on standard input. It has to keep all of its limits, and cost at most $1.
 expect_kept() {
-  { grep -v '^slot' "$days/$1.txt"; printf '%b\n' "$2"; } > day
-  "$PROGRAM" day > out || fail "expected exit code 0, and not $?"
+  cat > day
+  plan 0
   awk '/^(Wait limits|Late limit) / { kept += $3 == "kept"; rows++ }
     END { exit !(rows > 0 && kept == rows) }' out || fail "a limit was missed"
-  awk -v most="$3" '/^Expected cost/ { cheap = $3 <= most } END { exit !cheap }' out ||
-    fail "expected a cost of at most $3"
+  cost 1 | awk -v most="$1" '{ cheap = $1 <= most } END { exit !cheap }' ||
+    fail "expected a cost of at most $1"
+}
+
+# Prints day $1 of days/, with the limit lines $2 in place of its starting template.
+with_limits() {
+  without_slots "$project/test/days/$1.txt"
+  printf '%b\n' "$2"
 }
 
 # This bound is the owner's.
-expect_kept mixed 'late-limit 10%\nwait-limit 30' 370
-
-# The same file gives the same template, and giving that back changes nothing.
-"$PROGRAM" day | diff out -
-grep '^[0-9]' out > before
-sed -n '/lunch/d; s/ (pinned)//; s/^\([0-9:]*\)  \([a-z ]*[a-z]\) .*/slot \1 \2/p' before |
-  cat day - | "$PROGRAM" - > again
-grep -q 'Starting template' again || fail "the result wasn't accepted as a starting template"
-grep '^[0-9]' again | diff before -
+with_limits mixed 'late-limit 10%\nwait-limit 30' | expect_kept 370
+expect_repeatable
 
 # These bounds are 3% above the cheapest templates known, from many variants of the search.
-expect_kept mixed 'late-limit 10%\nwait-limit 35\nwait-limit 10 child exam' 361.9
-expect_kept braces 'late-limit 8%\nwait-limit 25' 495.1
-expect_kept children 'late-limit 25%\nwait-limit 5 first visit' 393.9
-expect_kept evening 'late-limit 15%\nwait-limit 10 emergency' 466.3
-expect_kept screening 'late-limit 5%\nwait-limit 10' 447.3
-expect_kept surgery 'late-limit 2%\nwait-limit 30' 250.6
-expect_kept tuesday 'wait-limit 0' 377.0
+with_limits mixed 'late-limit 10%\nwait-limit 35\nwait-limit 10 child exam' | expect_kept 361.9
+with_limits braces 'late-limit 8%\nwait-limit 25' | expect_kept 495.1
+with_limits children 'late-limit 25%\nwait-limit 5 first visit' | expect_kept 393.9
+with_limits evening 'late-limit 15%\nwait-limit 10 emergency' | expect_kept 466.3
+with_limits screening 'late-limit 5%\nwait-limit 10' | expect_kept 447.3
+with_limits surgery 'late-limit 2%\nwait-limit 30' | expect_kept 250.6
+with_limits tuesday 'wait-limit 0' | expect_kept 377.0
+
+# These are the owner's days whose limits are hard to keep, or to keep cheaply.
+hard=$project/test/limit_days
+expect_kept 82.42 < "$hard/crowns.txt"
+diff "$hard/crowns.report" out
+expect_kept 275 < "$hard/free-waiting.txt"
+
+# The wait limit alone leads to the first of these costs, and a tighter late limit to the second.
+expect_kept 132.28 < "$hard/pinned-crown.txt"
+expect_kept 1307.83 < "$hard/seldom-late.txt"

@@ -3,15 +3,17 @@
 # template known for it, from long annealing runs and from variants of this search. The program
 # plans the day without that template, and has to come close to its cost.
 set -eu
+. "$(dirname "$0")/helpers.sh"
 
-# Prints a cost from the report on standard input: 1 for the plan's, 2 for the starting template's.
-cost() { awk -v column="$1" '/^Expected cost/ { print $(2 + column) }'; }
-
-for day in "$(dirname "$0")"/days/*.txt; do
-  found=$(grep -v '^slot' "$day" | "$PROGRAM" - | cost 1)
-  known=$("$PROGRAM" "$day" | cost 2)
-  echo "$(basename "$day") ${found:?no plan} ${known:?the known template was left out}"
-done > costs
+for file in "$project"/test/days/*.txt; do
+  without_slots "$file" > day
+  plan 0
+  found=$(cost 1)
+  cat "$file" > day
+  plan 0
+  known=$(cost 2)
+  echo "$(basename "$file") ${found:?no plan} ${known:?the known template was left out}" >> costs
+done
 
 # The search is local, so a fair change to it moves single days either way. The average is the
 # tighter check: it's 0.28% today.
