@@ -52,8 +52,10 @@ pub fn plan(day: Day, starting: List<Slot>?, limits: Limits = Limits {}) -> Plan
   if starting is some(given) {
     climbed = climb(day, given, limits)
 
-    // What holds its own against `fresh` does so against anything worse, such as `without_limits`.
+    // Finding `fresh` has already scored `without_limits`.
     prove score(day, limits, without_limits) returns _
+
+    // What holds its own against `fresh` does so against anything worse, such as `without_limits`.
     prove is_no_worse(score(day, limits, fresh), score(day, limits, without_limits))
     proof worse_is_no_gain(score(day, limits, climbed), score(day, limits, fresh))
     if not is_gain(score(day, limits, climbed), score(day, limits, fresh)) {
@@ -72,6 +74,7 @@ pub proof fn without_limits_is_the_plain_plan(day: Day, starting: List<Slot>?, l
     limited.without_limits == plain.slots
   }
 
+  // With no limits and no starting template, the later stages hand back what the first one found.
   plan_follows_its_stages(day, none, Limits {})
 }
 
